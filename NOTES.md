@@ -1,0 +1,17 @@
+# Notes
+
+## Open questions about the spec
+- **Where does a standard offset come from?** A row gives only a direction, so the offset is its band's. Bands and offsets differ by country, so the caller always names a band plan. A row may also state an offset of its own.
+- **Is a band's edge inside it?** Here it isn't, since a signal centered on the edge is half outside. No wider margin is kept, and the parts of a band that are reserved for other modes aren't known. A club that wants either can pass narrower bands.
+- **Which is "the standard list"?** Here it's the 50 CTCSS tones and 104 DCS codes that most radios offer. Some older radios have fewer.
+- **Who chooses channel numbers?** Rows have none, so the exporter counts up from a first number. A refused row leaves no gap, so mending it later moves the channels after it.
+- **What does the exporter write?** CSV for CHIRP, the free program that loads most radios. The format was written from memory, and no export has been tried in CHIRP itself.
+
+## Rules that must always hold
+1. Nothing reaches my radio unless the validator issued it.
+2. My radio listens on the repeater's output, and transmits exactly one offset above or below it, or exactly on the odd split that the directory states.
+3. My radio never transmits outside the band that it's listening in.
+4. Tone mode only sends a tone, tone squelch uses the same tone both ways, and a cross mode never swaps its two sides.
+5. Every tone and code is a standard one.
+6. No channel in an export overwrites another: each has its own number.
+7. No row goes missing. It becomes a channel, or comes back with a true reason.

@@ -1,12 +1,14 @@
 // Turns the rows of a repeater directory into radio memory channels.
+//
+// This is the only module that can issue a Channel, and `validate` is the only place where it does.
 
 pub module
 
 must be proved
 must not panic
 
-import ./bands
-import ./tones
+import ./bands { is_inside }
+import ./tones { follows_mode, is_listed }
 
 pub type Megahertz = bands.Megahertz
 pub type Band = bands.Band
@@ -15,3 +17,145 @@ pub type PlanError = bands.PlanError
 pub type Tone = tones.Tone
 pub type Signal = tones.Signal
 pub type ToneMode = tones.ToneMode
+
+// One repeater, as a directory lists it. Its output is the frequency that members listen to.
+pub data Row { name: Text, output: Megahertz, shift: Shift, tone_mode: ToneMode }
+
+// Where members transmit. `plus` and `minus` use the band's standard offset, `offset` is a signed
+// distance from the output, and `split` is the transmit frequency itself.
+pub type Shift = simplex | plus | minus | offset(Megahertz) | split(Megahertz)
+
+// What a radio does on a channel. Anyone can write one of these, but that doesn't make a Channel.
+pub data Settings {
+  band: Band,
+  receive_hz: Int,
+  transmit_hz: Int,
+  receive_signal: Signal,
+  transmit_signal: Signal,
+}
+
+sealed Validated
+
+pub type Channel { pub readonly name: Text, seal: Validated<Settings> }
+  claim is_fit_for_air(@settings())
+
+pub fn Channel.settings(self) -> Settings { reveal @seal }
+
+// Why a row can't become a channel.
+pub type Reason =
+  | output_outside_bands
+  | no_standard_offset(Band)
+  | transmit_outside_band(Band)
+  | nonstandard_signal(Signal)
+
+Reason is Shown {
+  fn text(self) -> Text {
+    match self {
+      :output_outside_bands => "its output isn't inside any band of the plan"
+      :no_standard_offset(band) => "the band from {band} has no standard offset, so state one"
+      :transmit_outside_band(band) => "it wouldn't transmit inside the band from {band}"
+      :nonstandard_signal(signal) => "{signal} isn't on the standard list"
+    }
+  }
+}
+
+// Issues a row's channel, or fails with the first thing that's wrong with the row.
+pub fn validate(row: Row, plan: BandPlan) -> Channel fails Reason {
+  claim succeeds == is_resolvable(row, plan)
+  claim if succeeds { is_channel_for(result, row, plan) }
+  claim if fails Reason(reason) { is_true_of(reason, row, plan) }
+
+  receive_hz = row.output.units
+  band = plan.band_containing(receive_hz) else fail :output_outside_bands
+  transmit_hz = transmit_frequency(row, band)
+
+  (transmit_signal, receive_signal) = row.tone_mode.signals()
+  if not transmit_signal.is_standard() { fail :nonstandard_signal(transmit_signal) }
+  if not receive_signal.is_standard() { fail :nonstandard_signal(receive_signal) }
+
+  settings = Settings { band, receive_hz, transmit_hz, receive_signal, transmit_signal }
+  Channel { name: row.name, seal: Validated(settings) }
+}
+
+// Returns the row's transmit frequency in hertz, if it's inside the band.
+fn transmit_frequency(row: Row, band: Band) -> Int fails Reason {
+  output = row.output
+  exact: Megahertz? = match row.shift {
+    :simplex => output
+    :plus => output.checked_add(standard_offset(band))
+    :minus => output.checked_sub(standard_offset(band))
+    :offset(offset) => output.checked_add(offset)
+    :split(stated) => stated
+  }
+
+  // A sum that overflows is beyond the edge of any band.
+  if exact is some(frequency) and band.contains(frequency.units) { return frequency.units }
+  fail :transmit_outside_band(band)
+}
+
+fn standard_offset(band: Band) -> Megahertz fails Reason {
+  band.standard_offset else fail :no_standard_offset(band)
+}
+
+// The claims above are written in terms of these definitions, which are never compiled.
+
+// A channel never transmits outside the band it listens in, and has only standard tones and codes.
+pub spec fn is_fit_for_air(settings: Settings) -> Bool {
+  settings.band.low > 0
+    and is_inside(settings.receive_hz, settings.band)
+    and is_inside(settings.transmit_hz, settings.band)
+    and is_listed(settings.receive_signal)
+    and is_listed(settings.transmit_signal)
+}
+
+// The transmit frequency that a row asks for, or none if it needs an offset that the band lacks.
+pub spec fn requested_hz(row: Row, band: Band) -> Int? {
+  match row.shift {
+    :simplex => row.output.units
+    :plus => row.output.units + (try band.standard_offset).units
+    :minus => row.output.units - (try band.standard_offset).units
+    :offset(offset) => row.output.units + offset.units
+    :split(stated) => stated.units
+  }
+}
+
+pub spec fn is_channel_for(channel: Channel, row: Row, plan: BandPlan) -> Bool {
+  settings = channel.settings()
+  channel.name == row.name
+    and plan.bands.has(settings.band)
+    and settings.receive_hz == row.output.units
+    and requested_hz(row, settings.band) == settings.transmit_hz
+    and follows_mode(row.tone_mode, settings.transmit_signal, settings.receive_signal)
+}
+
+pub spec fn is_resolvable(row: Row, plan: BandPlan) -> Bool {
+  signals_named(row.tone_mode).all(signal => is_listed(signal)) and any band in plan.bands {
+    is_inside(row.output.units, band)
+      and requested_hz(row, band) is some(hz)
+      and is_inside(hz, band)
+  }
+}
+
+pub spec fn is_true_of(reason: Reason, row: Row, plan: BandPlan) -> Bool {
+  match reason {
+    :output_outside_bands => every band in plan.bands { not is_inside(row.output.units, band) }
+    :no_standard_offset(band) => is_band_of(band, row, plan) and requested_hz(row, band) is none
+    :transmit_outside_band(band) => is_band_of(band, row, plan)
+      and requested_hz(row, band) is some(hz)
+      and not is_inside(hz, band)
+    :nonstandard_signal(signal) =>
+      signals_named(row.tone_mode).has(signal) and not is_listed(signal)
+  }
+}
+
+spec fn is_band_of(band: Band, row: Row, plan: BandPlan) -> Bool {
+  plan.bands.has(band) and is_inside(row.output.units, band)
+}
+
+spec fn signals_named(mode: ToneMode) -> [Signal] {
+  match mode {
+    :off => []
+    :tone(tone) | :tone_squelch(tone) => [:tone(tone)]
+    :cross(transmit, receive) => [transmit, receive]
+  }
+}

@@ -97,6 +97,35 @@ fn standard_offset(band: Band) -> Megahertz fails Reason {
   band.standard_offset else fail :no_standard_offset(band)
 }
 
+// A row that couldn't be resolved. Its index among the rows counts from 0.
+pub data Refusal { index: Size, row: Row, reason: Reason }
+
+// Both lists are in the order of the rows.
+pub data Outcome { channels: List<Channel>, refusals: List<Refusal> }
+
+// Validates a whole directory. A bad row doesn't hold up the others.
+pub fn validate_all(rows: [Row], plan: BandPlan) -> Outcome {
+  claim result.channels.size + result.refusals.size == rows.size
+  claim issues_good_rows(result.channels, rows, plan)
+  claim returns_bad_rows(result.refusals, rows, plan)
+
+  var channels = List<Channel>(), refusals = List<Refusal>()
+  for index, row in rows {
+    invariant channels.size + refusals.size == index
+    invariant issues_good_rows(channels, rows[..index], plan)
+    invariant returns_bad_rows(refusals, rows[..index], plan)
+
+    channel = validate(row, plan) catch reason {
+      refusals.push(Refusal { index, row, reason })
+      continue
+    }
+
+    channels.push(channel)
+  }
+
+  Outcome { channels, refusals }
+}
+
 // The claims above are written in terms of these definitions, which are never compiled.
 
 // A channel never transmits outside the band it listens in, and has only standard tones and codes.
@@ -146,6 +175,24 @@ pub spec fn is_true_of(reason: Reason, row: Row, plan: BandPlan) -> Bool {
     :nonstandard_signal(signal) =>
       signals_named(row.tone_mode).has(signal) and not is_listed(signal)
   }
+}
+
+// There's one channel for each row that can be resolved, in order.
+pub spec fn issues_good_rows(channels: [Channel], rows: [Row], plan: BandPlan) -> Bool {
+  good = rows.filter(row => is_resolvable(row, plan))
+  channels.size == good.size
+    and every i in 0..good.size { is_channel_for(channels[i], good[i], plan) }
+}
+
+// There's one refusal for each of the other rows, in order, with its index and a true reason.
+pub spec fn returns_bad_rows(refusals: [Refusal], rows: [Row], plan: BandPlan) -> Bool {
+  refusals.size == rows.count(row => not is_resolvable(row, plan))
+    and (every i in 1..refusals.size { refusals[i - 1].index < refusals[i].index })
+    and every refusal in refusals {
+      rows.get(refusal.index) == refusal.row
+        and not is_resolvable(refusal.row, plan)
+        and is_true_of(refusal.reason, refusal.row, plan)
+    }
 }
 
 spec fn is_band_of(band: Band, row: Row, plan: BandPlan) -> Bool {

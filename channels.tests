@@ -89,3 +89,26 @@ test "a reason says what to mend" {
     == "it wouldn't transmit inside the band from 144 to 148 MHz"
   expect "{Reason.nonstandard_signal(:tone(88.4))}" == "88.4 Hz isn't on the standard list"
 }
+
+test "bad rows come back with their reasons, and the others are issued in order" {
+  rows = [
+    repeater(162.55, :simplex),
+    repeater(146.94, :minus),
+    repeater(147.99, :plus),
+    repeater(145.23, :minus),
+    repeater(146.94, :minus),
+  ]
+
+  outcome = validate_all(rows, plan)
+  expect outcome.channels.map(channel => channel.settings().receive_hz)
+    == [146_940_000, 145_230_000, 146_940_000]
+  expect outcome.refusals == [
+    Refusal { index: 0, row: rows[0], reason: :output_outside_bands },
+    Refusal { index: 2, row: rows[2], reason: :transmit_outside_band(two_meters) },
+  ]
+}
+
+test "an empty directory has no channels and no refusals" {
+  outcome = validate_all([], plan)
+  expect outcome.channels.is_empty() and outcome.refusals.is_empty()
+}

@@ -15,3 +15,12 @@
 5. Every tone and code is a standard one.
 6. No channel in an export overwrites another: each has its own number.
 7. No row goes missing. It becomes a channel, or comes back with a true reason.
+
+## Other rules that a user would notice
+- A row with several faults gets the first of these: its output, its transmit frequency, the tone it sends, the tone it waits for.
+- A tone that's close to a standard one is refused, and never rounded.
+- DCS codes have normal polarity. Each inverted code sounds the same as another standard one, as inverted 023 does 047, so a row gives that one.
+- Rows that are the same each get a channel.
+- The export writes an odd split as its exact distance above or below the output, and uses a cross mode only where no simpler mode means the same. Every channel is FM.
+- Names are exported as they are, for CHIRP to shorten. So a spreadsheet would run a name that begins with = as a formula.
+- The exporter doesn't know how many memories a radio has, or which tuning steps.

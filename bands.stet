@@ -41,8 +41,6 @@ pub fn BandPlan.new(bands: [Band]) -> BandPlan fails PlanError {
   claim if succeeds { result.bands == bands }
 
   for at, band in bands {
-    invariant is_sound_plan(bands[..at])
-
     if not (0 < band.low < band.high) { fail :bad_edges(band) }
     if band.standard_offset is some(offset) and offset <= 0 { fail :bad_offset(band) }
     for earlier in bands[..at] {

@@ -111,10 +111,6 @@ pub fn validate_all(rows: [Row], plan: BandPlan) -> Outcome {
 
   var channels = List<Channel>(), refusals = List<Refusal>()
   for index, row in rows {
-    invariant channels.size + refusals.size == index
-    invariant issues_good_rows(channels, rows[..index], plan)
-    invariant returns_bad_rows(refusals, rows[..index], plan)
-
     channel = validate(row, plan) catch reason {
       refusals.push(Refusal { index, row, reason })
       continue

@@ -64,6 +64,7 @@ pub fn validate(row: Row, plan: BandPlan) -> Channel fails Reason {
   claim succeeds == is_resolvable(row, plan)
   claim if succeeds { is_channel_for(result, row, plan) }
   claim if fails Reason(reason) { is_true_of(reason, row, plan) }
+  claim if fails Reason(reason) { first_fault(row, plan) == reason }
 
   receive_hz = row.output.units
   band = plan.band_containing(receive_hz) else fail :output_outside_bands
@@ -108,6 +109,7 @@ pub fn validate_all(rows: [Row], plan: BandPlan) -> Outcome {
   claim result.channels.size + result.refusals.size == rows.size
   claim issues_good_rows(result.channels, rows, plan)
   claim returns_bad_rows(result.refusals, rows, plan)
+  claim every refusal in result.refusals { first_fault(refusal.row, plan) == refusal.reason }
 
   var channels = List<Channel>(), refusals = List<Refusal>()
   for index, row in rows {
@@ -173,6 +175,19 @@ pub spec fn is_true_of(reason: Reason, row: Row, plan: BandPlan) -> Bool {
   }
 }
 
+// The order is the output, the transmit frequency, the tone that's sent and the one that's awaited.
+pub spec fn first_fault(row: Row, plan: BandPlan) -> Reason? {
+  band = plan.bands.first_where(each => is_inside(row.output.units, each))
+    else return :output_outside_bands
+  hz = requested_hz(row, band) else return :no_standard_offset(band)
+  if not is_inside(hz, band) { return :transmit_outside_band(band) }
+  for signal in signals_named(row.tone_mode) {
+    if not is_listed(signal) { return :nonstandard_signal(signal) }
+  }
+
+  none
+}
+
 // There's one channel for each row that can be resolved, in order.
 pub spec fn issues_good_rows(channels: [Channel], rows: [Row], plan: BandPlan) -> Bool {
   good = rows.filter(row => is_resolvable(row, plan))
@@ -195,6 +210,7 @@ spec fn is_band_of(band: Band, row: Row, plan: BandPlan) -> Bool {
   plan.bands.has(band) and is_inside(row.output.units, band)
 }
 
+// The signal that's sent comes before the one that's awaited.
 spec fn signals_named(mode: ToneMode) -> [Signal] {
   match mode {
     :off => []

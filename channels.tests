@@ -81,6 +81,21 @@ test "a tone or code that isn't standard is refused, on either side" {
   ) fails :nonstandard_signal(:code(24))
 }
 
+test "a row with several faults gets the first, and then the next as each is mended" {
+  both_odd = ToneMode.cross(:tone(88.4), :code(24))
+  six_meters = Band { low: 50, high: 54 }
+  cases: List<(Row, Reason)> = [
+    (repeater(55.03, :minus, both_odd), :output_outside_bands),
+    (repeater(53.03, :minus, both_odd), :no_standard_offset(six_meters)),
+    (repeater(53.03, :offset(1), both_odd), :transmit_outside_band(six_meters)),
+    (repeater(53.03, :offset(-1), both_odd), :nonstandard_signal(:tone(88.4))),
+    (repeater(53.03, :offset(-1), :cross(:tone(88.5), :code(24))), :nonstandard_signal(:code(24))),
+  ]
+
+  refusals = validate_all(cases.map(((row, _)) => row), plan).refusals
+  expect refusals.map(refusal => (refusal.row, refusal.reason)) == cases
+}
+
 test "a reason says what to mend" {
   expect "{Reason.output_outside_bands}" == "its output isn't inside any band of the plan"
   expect "{Reason.no_standard_offset(Band { low: 50, high: 54 })}"

@@ -36,8 +36,13 @@ pub data Settings {
 
 sealed Validated
 
-pub type Channel { pub readonly name: Text, seal: Validated<Settings> }
+// `source` exists only in proofs. Whatever makes or changes a Channel, even in this module, has to
+// show a row and a plan that resolve to exactly its name and settings.
+pub type Channel { pub readonly name: Text, seal: Validated<Settings>, source: ProofOnly<Source> }
   claim is_fit_for_air(@settings())
+  claim is_channel_for(self, @source.row, @source.plan)
+
+data Source { row: Row, plan: BandPlan }
 
 pub fn Channel.settings(self) -> Settings { reveal @seal }
 
@@ -75,7 +80,7 @@ pub fn validate(row: Row, plan: BandPlan) -> Channel fails Reason {
   if not receive_signal.is_standard() { fail :nonstandard_signal(receive_signal) }
 
   settings = Settings { band, receive_hz, transmit_hz, receive_signal, transmit_signal }
-  Channel { name: row.name, seal: Validated(settings) }
+  Channel { name: row.name, seal: Validated(settings), source: proof_only(Source { row, plan }) }
 }
 
 // Returns the row's transmit frequency in hertz, if it's inside the band.

@@ -1,0 +1,72 @@
+#!/bin/sh
+# Only the validator may issue a channel. This tries other ways to get or change one, from a program
+# that imports the package, and expects the compiler to refuse each for the right reason.
+set -eu
+
+mkdir -p tmp
+work=$(mktemp -d tmp/forgery_XXXXXX)
+trap 'rm -rf "$work"' EXIT
+
+# Checks a club's tool that has the given statement just before its export.
+check_with() {
+  cat > "$work/tool.stet" <<END
+import channels { BandPlan, Channel, Row }
+import channels/chirp
+import json
+
+fn main() {
+  row = Row { name: "Hilltop", output: 146.94, shift: :minus, tone_mode: :off }
+  var plan = BandPlan.united_states()
+  var channel = channels.validate(row, plan)
+  $1
+  Stdout.write(chirp.to_csv([channel]))
+}
+END
+  stet check "$work/tool.stet" > "$work/report" 2>&1
+}
+
+fail() {
+  echo "$1"
+  cat "$work/report"
+  exit 1
+}
+
+# Line 9 is the statement's.
+expect_refused() {
+  if check_with "$2"; then fail "this compiled: $2"; fi
+  grep -q "tool.stet:9:[0-9]*: error: $1:" "$work/report" || fail "expected $1 for: $2"
+}
+
+check_with 'channel = channels.validate(row, plan)' || fail "an honest tool didn't compile"
+
+expect_refused private-field 'channel = Channel { name: "Forged" }'
+expect_refused private-field 'channel = Channel { ..channel, name: "Forged" }'
+expect_refused private-field 'channel.name = "Forged"'
+expect_refused private-field 'channel.seal = channels.validate(row, plan).seal'
+expect_refused not-public '_ = channels.Validated(channel.settings())'
+expect_refused not-a-place 'channel.settings().transmit_hz = 121_500_000'
+expect_refused unmet-trait 'channel = json.decode<Channel>("null")'
+expect_refused type-mismatch '_ = chirp.to_csv([channel.settings()])'
+expect_refused type-mismatch '_ = chirp.to_csv([row])'
+
+# A plan that skipped its own checks would let a bad row through.
+expect_refused private-field 'plan = BandPlan { bands: [] }'
+expect_refused private-field 'plan.bands.clear()'
+
+# A new way in could have any name, so this also lists all of the package's interface that touches a
+# Channel. Add a line below only for something that can't make or change one.
+for module in ./*.stet; do
+  if [ "$module" != ./package.stet ]; then stet doc "$module"; fi
+done > "$work/interface"
+
+sed 's| *//.*||' "$work/interface" | grep -E '^(pub|export) |^[A-Za-z]+ is ' \
+  | grep -wE 'Channel|Outcome' | LC_ALL=C sort -u > "$work/found"
+
+diff - "$work/found" > "$work/report" <<'END' || fail "the ways to reach a Channel have changed"
+pub data Outcome { channels: List<Channel>, refusals: List<Refusal> }
+pub fn Channel.settings(self) -> Settings
+pub fn to_csv(channels: [Channel], first_number: u32 = 1) -> Text
+pub fn validate(row: Row, plan: BandPlan) -> Channel fails Reason
+pub fn validate_all(rows: [Row], plan: BandPlan) -> Outcome
+pub type Channel { pub readonly name: Text, … }
+END

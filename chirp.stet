@@ -7,13 +7,34 @@ must not panic
 
 import csv
 import ./channels { Channel, Megahertz, Settings, Signal, Tone }
+import ./chirp_format { has_unique_locations, is_export_of, is_header, is_line_for, lines_of }
+import ./tones { is_listed }
+
+part proofs/chirp
 
 // Returns a file with the channels in order, numbered up from `first_number`.
 pub fn to_csv(channels: [Channel], first_number: u32 = 1) -> Text {
+  claim is_export_of(result, channels, first_number)
+  claim has_unique_locations(result)
+
   // The writer for spreadsheets would mark the + and - under Duplex, which CHIRP couldn't read.
   var writer = csv.Writer.for_programs(',')
+  spec empty = writer
   writer.write_row(header)
-  for memory in memories_for(channels, first_number) { writer.write_row(memory.cells()) }
+  proof row_is_added(empty, writer, [], header)
+
+  spec var rows: List<List<Text>> = [header]
+  for at, memory in memories_for(channels, first_number) {
+    invariant has_written(writer, rows) and are_rows_for(rows, channels[..at], first_number)
+
+    cells = memory.cells()
+    spec before = writer
+    writer.write_row(cells)
+    proof row_is_added(before, writer, rows, cells)
+    spec rows += [cells]
+  }
+
+  proof file_reads_back(writer, rows, channels, first_number)
   writer.take_text()
 }
 
@@ -116,6 +137,11 @@ const header: List<Text> = [
 ]
 
 fn Memory.cells(self) -> List<Text> {
+  claim result.size == header.size
+  claim every channel: Channel {
+    if loads_as(self, channel) { is_line_for(bytes_of(result), channel, @number) }
+  }
+
   [
     "{@number}",
     @name,
@@ -133,16 +159,29 @@ fn Memory.cells(self) -> List<Text> {
   ]
 }
 
-// These say how CHIRP reads a line. They're only for the claims above, and are never compiled.
+// These say what a Memory stands for, as chirp_format.stet does for the text. They're only for the
+// claims above, and are never compiled.
 
 spec fn loads_as(memory: Memory, channel: Channel) -> Bool {
   settings = channel.settings()
   memory.name == channel.name
     and memory.frequency.units == settings.receive_hz
     and memory.offset >= 0
+    and (memory.duplex is :simplex) == (memory.offset == 0)
     and loaded_transmit_hz(memory) == settings.transmit_hz
     and loaded_transmit_signal(memory.tones) == settings.transmit_signal
     and loaded_receive_signal(memory.tones) == settings.receive_signal
+    and has_standard_columns(memory.tones)
+    and if memory.tones.mode is :tone_to_tone | :code_to_code {
+      settings.transmit_signal != settings.receive_signal
+    }
+}
+
+spec fn has_standard_columns(tones: ToneColumns) -> Bool {
+  is_listed(:tone(tones.r_tone))
+    and is_listed(:tone(tones.c_tone))
+    and is_listed(:code(tones.dtcs))
+    and is_listed(:code(tones.rx_dtcs))
 }
 
 spec fn loaded_transmit_hz(memory: Memory) -> Int {

@@ -1,0 +1,57 @@
+// Carries what's known of each line's cells through the CSV writer, to the text of the whole file.
+
+part of chirp
+
+// The writer's text reads back as these rows.
+spec fn has_written(writer: csv.Writer, rows: [List<Text>]) -> Bool {
+  not writer.escapes_formulas()
+    and writer.separator_byte() == ','
+    and csv.has_valid_row_sizes(rows)
+    and csv.is_written_table(writer.pending_text(), rows, ',', false)
+}
+
+// These are the header and a line for each channel.
+spec fn are_rows_for(rows: [List<Text>], channels: [Channel], first_number: Int) -> Bool {
+  rows.size == 1 + channels.size and is_header(bytes_of(rows[0])) and every i in 0..channels.size {
+    is_line_for(bytes_of(rows[1 + i]), channels[i], first_number + i)
+  }
+}
+
+spec fn bytes_of(cells: [Text]) -> List<List<u8>> { cells.map(cell => cell.bytes) }
+
+proof fn row_is_added(
+  before: csv.Writer,
+  after: csv.Writer,
+  rows: [List<Text>],
+  cells: List<Text>,
+) {
+  require has_written(before, rows),
+    cells.size == header.size,
+    not after.escapes_formulas(),
+    after.separator_byte() == ',',
+    csv.appends_row(after.pending_text(), before.pending_text(), cells, after)
+  claim has_written(after, rows + [cells])
+
+  prove (rows + [cells])[..rows.size] == rows
+
+  csv.written_table_grows(
+    after.pending_text(),
+    before.pending_text(),
+    rows + [cells],
+    rows.size,
+    after,
+  )
+}
+
+proof fn file_reads_back(
+  writer: csv.Writer,
+  rows: [List<Text>],
+  channels: [Channel],
+  first_number: Int,
+) {
+  require has_written(writer, rows), are_rows_for(rows, channels, first_number)
+  claim is_export_of(writer.pending_text(), channels, first_number)
+
+  csv.written_table_reads_back(writer.pending_text(), rows, ',', false)
+  prove every k in 0..rows.size { lines_of(writer.pending_text())[k] == bytes_of(rows[k]) }
+}

@@ -32,6 +32,17 @@ test "frequencies are written to the hertz" {
   expect line_for(:split(144.500001)).starts_with("1,W1XYZ,146.940000,-,2.439999,")
 }
 
+test "frequencies above 900 MHz are written in full" {
+  rows = [
+    Row { name: "33 cm", output: 927.5125, shift: :offset(-25), tone_mode: :off },
+    Row { name: "23 cm", output: 1282.000001, shift: :split(1294), tone_mode: :off },
+  ]
+
+  lines = to_csv(rows.map(row => validate(row, plan))).lines()
+  expect lines[1].starts_with("1,33 cm,927.512500,-,25.000000,")
+  expect lines[2].starts_with("2,23 cm,1282.000001,+,11.999999,")
+}
+
 test "each tone mode fills the columns that CHIRP reads for it" {
   cases: List<(ToneMode, Text)> = [
     (:tone(100), "Tone,100.0,88.5,023,NN,023,Tone->Tone"),

@@ -39,6 +39,7 @@ PlanError is Shown {
 pub fn BandPlan.new(bands: [Band]) -> BandPlan fails PlanError {
   claim succeeds == is_sound_plan(bands)
   claim if succeeds { result.bands == bands }
+  claim if fails PlanError(error) { is_fault_of(error, bands) }
 
   for at, band in bands {
     if not (0 < band.low < band.high) { fail :bad_edges(band) }
@@ -89,5 +90,15 @@ pub spec fn is_sound_plan(bands: [Band]) -> Bool {
     is_sound_band(bands[i]) and every j in 0..i {
       bands[j].high <= bands[i].low or bands[i].high <= bands[j].low
     }
+  }
+}
+
+pub spec fn is_fault_of(error: PlanError, bands: [Band]) -> Bool {
+  match error {
+    :bad_edges(band) => bands.has(band) and (band.low <= 0 or band.high <= band.low)
+    :bad_offset(band) => bands.has(band) and band.standard_offset is some(offset) and offset <= 0
+    :overlap(first, second) => max(first.low.units, second.low.units)
+        < min(first.high.units, second.high.units)
+      and any i in 0..bands.size { bands[i] == second and bands[..i].has(first) }
   }
 }

@@ -23,6 +23,14 @@ test "bands that overlap are refused" {
   expect BandPlan.new([two_meters, other]) fails PlanError.overlap(_, _)
 }
 
+test "an overlap names its two bands, even if others are listed between them" {
+  other = Band { low: 145, high: 150 }
+  expect BandPlan.new([two_meters, Band { low: 50, high: 54 }, other]) fails :overlap(
+    Band { high: 146, .. },
+    Band { high: 150, .. },
+  )
+}
+
 test "a band that's backward, empty or not above zero is refused" {
   band = Band { low: each(Megahertz(148), 144, 0, -1), high: 144 }
   expect BandPlan.new([band]) fails :bad_edges(_)

@@ -6,6 +6,7 @@ pub module
 
 must be proved
 must not panic
+must terminate
 
 import ./bands { is_inside }
 import ./tones { follows_mode, is_listed }

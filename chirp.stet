@@ -4,6 +4,7 @@ pub module
 
 must be proved
 must not panic
+must terminate
 
 import csv
 import ./channels { Channel, Megahertz, Settings, Signal, Tone }

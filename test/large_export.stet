@@ -6,7 +6,7 @@ import channels/chirp
 
 const row_count = 1_000_000
 
-type Mismatch { what: Text }
+data Mismatch { what: Text }
 
 fn is_bad(index: Int) -> Bool { index % 10 == 9 }
 

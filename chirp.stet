@@ -31,6 +31,8 @@ pub fn to_csv(channels: [Channel], first_number: u32 = 1) -> Text {
     cells = memory.cells()
     spec before = writer
     writer.write_row(cells)
+
+    // Whatever is in these cells, the text now reads back as the earlier rows and then this one.
     proof row_is_added(before, writer, rows, cells)
     spec rows += [cells]
   }

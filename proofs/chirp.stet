@@ -32,8 +32,6 @@ proof fn row_is_added(
     csv.appends_row(after.pending_text(), before.pending_text(), cells, after)
   claim has_written(after, rows + [cells])
 
-  prove (rows + [cells])[..rows.size] == rows
-
   csv.written_table_grows(
     after.pending_text(),
     before.pending_text(),

@@ -1,6 +1,6 @@
 // What an exported file means to CHIRP. This is only for the exporter's claims, and is never
-// compiled. It shares no names, words or formatting with the exporter, so that one slip can't
-// change both.
+// compiled. It has its own copy of the column names and words, so that one slip can't change both
+// it and the exporter.
 
 import csv
 import system

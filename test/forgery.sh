@@ -53,18 +53,32 @@ expect_refused type-mismatch '_ = chirp.to_csv([row])'
 expect_refused private-field 'plan = BandPlan { bands: [] }'
 expect_refused private-field 'plan.bands.clear()'
 
-# A new way in could have any name, so this also lists all of the package's interface that touches a
-# Channel. Add a line below only for something that can't make or change one.
+# A way around the validator could have any name, and needn't mention a Channel: it might return one
+# under an alias, or export bare Settings. So this lists every call that the package offers, and the
+# types that hold a Channel. Add a line below only for something that can't make or change a
+# channel, and can't export anything else.
 for module in ./*.stet; do
   if [ "$module" != ./package.stet ]; then stet doc "$module"; fi
 done > "$work/interface"
 
-sed 's| *//.*||' "$work/interface" | grep -E '^(pub|export) |^[A-Za-z]+ is ' \
-  | grep -wE 'Channel|Outcome' | LC_ALL=C sort -u > "$work/found"
+sed 's| *//.*||; s| {$||; s| = \[$||' "$work/interface" | grep -E '^(pub|export) |^[A-Za-z]+ is ' \
+  | awk '!/^pub (type|data) / || /Channel|Outcome/' | LC_ALL=C sort -u > "$work/found"
 
-diff - "$work/found" > "$work/report" <<'END' || fail "the ways to reach a Channel have changed"
+diff - "$work/found" > "$work/report" <<'END' || fail "the package's calls have changed"
+Band is Shown
+PlanError is Shown
+Reason is Shown
+Signal is Shown
+pub const standard_codes: List<Int>
+pub const standard_tones: List<Tone>
 pub data Outcome { channels: List<Channel>, refusals: List<Refusal> }
+pub fn Band.contains(self, hertz: Int) -> Bool
+pub fn BandPlan.band_containing(self, hertz: Int) -> Band?
+pub fn BandPlan.new(bands: [Band]) -> BandPlan fails PlanError
+pub fn BandPlan.united_states() -> BandPlan
 pub fn Channel.settings(self) -> Settings
+pub fn Signal.is_standard(self) -> Bool
+pub fn ToneMode.signals(self) -> (Signal, Signal)
 pub fn to_csv(channels: [Channel], first_number: u32 = 1) -> Text
 pub fn validate(row: Row, plan: BandPlan) -> Channel fails Reason
 pub fn validate_all(rows: [Row], plan: BandPlan) -> Outcome

@@ -1,6 +1,6 @@
 #!/bin/sh
-# Only the validator may issue a channel. This tries other ways to get or change one, from a program
-# that imports the package, and expects the compiler to refuse each for the right reason.
+# Only the validator may issue a channel or a card. This tries other ways to get or change one, from
+# a program that imports the package, and expects the compiler to refuse each for the right reason.
 set -eu
 
 mkdir -p tmp
@@ -11,6 +11,7 @@ trap 'rm -rf "$work"' EXIT
 check_with() {
   cat > "$work/tool.stet" <<END
 import channels { BandPlan, Channel, Row }
+import channels/cards { Card, Entry }
 import channels/chirp
 import json
 
@@ -18,6 +19,7 @@ fn main() {
   row = Row { name: "Hilltop", output: 146.94, shift: :minus, tone_mode: :off }
   var plan = BandPlan.united_states()
   var channel = channels.validate(row, plan)
+  var card = cards.validate([Entry { row }], plan)
   $1
   Stdout.write(chirp.to_csv([channel]))
 }
@@ -31,10 +33,10 @@ fail() {
   exit 1
 }
 
-# Line 9 is the statement's.
+# Line 11 is the statement's.
 expect_refused() {
   if check_with "$2"; then fail "this compiled: $2"; fi
-  grep -q "tool.stet:9:[0-9]*: error: $1:" "$work/report" || fail "expected $1 for: $2"
+  grep -q "tool.stet:11:[0-9]*: error: $1:" "$work/report" || fail "expected $1 for: $2"
 }
 
 check_with 'channel = channels.validate(row, plan)' || fail "an honest tool didn't compile"
@@ -49,20 +51,27 @@ expect_refused unmet-trait 'channel = json.decode<Channel>("null")'
 expect_refused type-mismatch '_ = chirp.to_csv([channel.settings()])'
 expect_refused type-mismatch '_ = chirp.to_csv([row])'
 
+expect_refused private-field 'card = Card { channels: [], refusals: [] }'
+expect_refused private-field 'card = Card { ..card, refusals: [] }'
+expect_refused private-field 'card.channels[0].number = 7'
+expect_refused private-field 'card.channels.push(cards.NumberedChannel { number: 1, channel })'
+expect_refused private-field 'card.refusals.clear()'
+expect_refused unmet-trait 'card = json.decode<Card>("null")'
+
 # A plan that skipped its own checks would let a bad row through.
 expect_refused private-field 'plan = BandPlan { bands: [] }'
 expect_refused private-field 'plan.bands.clear()'
 
 # A way around the validator could have any name, and needn't mention a Channel: it might return one
 # under an alias, or export bare Settings. So this lists every call that the package offers, and the
-# types that hold a Channel. Add a line below only for something that can't make or change a
-# channel, and can't export anything else.
+# types that hold a Channel or a Card. Add a line below only for something that can't make or change
+# either without validating it, and can't export anything else.
 for module in ./*.stet; do
   if [ "$module" != ./package.stet ]; then stet doc "$module"; fi
 done > "$work/interface"
 
 sed 's| *//.*||; s| {$||; s| = \[$||' "$work/interface" | grep -E '^(pub|export) |^[A-Za-z]+ is ' \
-  | awk '!/^pub (type|data) / || /Channel|Outcome/' | LC_ALL=C sort -u > "$work/found"
+  | awk '!/^pub (type|data) / || /Card|Channel|Outcome/' | LC_ALL=C sort -u > "$work/found"
 
 diff - "$work/found" > "$work/report" <<'END' || fail "the package's calls have changed"
 Band is Shown
@@ -71,6 +80,7 @@ Reason is Shown
 Signal is Shown
 pub const standard_codes: List<Int>
 pub const standard_tones: List<Tone>
+pub data NumberedChannel { number: Number, channel: Channel }
 pub data Outcome { channels: List<Channel>, refusals: List<Refusal> }
 pub fn Band.contains(self, hertz: Int) -> Bool
 pub fn BandPlan.band_containing(self, hertz: Int) -> Band?
@@ -80,7 +90,9 @@ pub fn Channel.settings(self) -> Settings
 pub fn Signal.is_standard(self) -> Bool
 pub fn ToneMode.signals(self) -> (Signal, Signal)
 pub fn to_csv(channels: [Channel], first_number: u32 = 1) -> Text
+pub fn validate(entries: [Entry], plan: BandPlan) -> Card
 pub fn validate(row: Row, plan: BandPlan) -> Channel fails Reason
 pub fn validate_all(rows: [Row], plan: BandPlan) -> Outcome
+pub type Card { pub readonly channels: List<NumberedChannel>, pub readonly refusals: List<Refusal> }
 pub type Channel { pub readonly name: Text, … }
 END

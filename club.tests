@@ -1,6 +1,7 @@
-// The club whose card several modules' tests use.
+// The club and its members' radios, which several modules' tests use.
 import ./cards { Card, Entry, Number }
 import ./channels { BandPlan, Megahertz, Row, Shift, ToneMode }
+import ./radios { Description, Range }
 
 pub fn entry(
   name: Str,
@@ -25,4 +26,25 @@ pub fn club_entries() -> List<Entry> {
     entry("Dam", 145.23, :minus, :cross(:tone(100.0), :code(23)), number: 0),
     entry("Zürich Nord", 146.76, :split(146.161)),
   ]
+}
+
+pub const handheld = Description {
+  first_memory: 0,
+  last_memory: 127,
+  ranges: [Range { low: 136, high: 174 }, Range { low: 400, high: 470 }],
+  steps_hz: [5_000, 6_250],
+  has_dcs: true,
+  has_cross_modes: true,
+  longest_name: 7,
+}
+
+pub const old_mobile = Description {
+  first_memory: 1,
+  last_memory: 20,
+  ranges: [Range { low: 144, high: 147.06 }],
+  steps_hz: [5_000],
+  lacking_tones: [69.3],
+  has_dcs: false,
+  has_cross_modes: false,
+  longest_name: 0,
 }

@@ -75,6 +75,7 @@ sed 's| *//.*||; s| {$||; s| = \[$||' "$work/interface" | grep -E '^(pub|export)
 
 diff - "$work/found" > "$work/report" <<'END' || fail "the package's calls have changed"
 Band is Shown
+DescriptionError is Shown
 PlanError is Shown
 Reason is Shown
 Signal is Shown
@@ -87,6 +88,8 @@ pub fn BandPlan.band_containing(self, hertz: Int) -> Band?
 pub fn BandPlan.new(bands: [Band]) -> BandPlan fails PlanError
 pub fn BandPlan.united_states() -> BandPlan
 pub fn Channel.settings(self) -> Settings
+pub fn Radio.new(take description: Description) -> Radio fails DescriptionError
+pub fn Radio.obstacle(self, number: Int, settings: Settings) -> Reason?
 pub fn Signal.is_standard(self) -> Bool
 pub fn ToneMode.signals(self) -> (Signal, Signal)
 pub fn to_csv(channels: [Channel], first_number: u32 = 1) -> Text

@@ -7,8 +7,12 @@ must not panic
 must terminate
 
 import csv
+import ./cards { Card, Number }
 import ./channels { Channel, Megahertz, Settings, Signal, Tone }
-import ./chirp_format { has_unique_locations, is_export_of, is_header, is_line_for, lines_of }
+import ./chirp_format {
+  has_lines, has_unique_locations, is_export_of, is_header, is_line_for, lines_of,
+}
+import ./radios { Radio }
 import ./tones { is_listed }
 
 part proofs/chirp
@@ -18,6 +22,35 @@ pub fn to_csv(channels: [Channel], first_number: u32 = 1) -> Text {
   claim is_export_of(result, channels, first_number)
   claim has_unique_locations(result)
 
+  file_of(memories_for(channels, first_number))
+}
+
+// A channel of the card that a radio can't hold, under its whole name.
+pub data LeftOut { number: Number, name: Text, reason: radios.Reason }
+
+// A radio's file, and what its owner should be told. The list is in number order.
+pub data Export { file: Text, left_out: List<LeftOut> }
+
+// Returns a file with the card's channels that the radio can hold, each under its card number and
+// with its name cut to fit.
+pub fn for_radio(card: Card, radio: Radio) -> Export {
+  var memories = List<Memory>(), left_out = List<LeftOut>()
+  for numbered in card.channels {
+    number = numbered.number
+    channel = numbered.channel
+    if radio.obstacle(number, channel.settings()) is some(reason) {
+      left_out.push(LeftOut { number, name: channel.name, reason })
+    } else {
+      memories.push(memory_for(channel, number, radio.shown_name(channel.name)))
+    }
+  }
+
+  Export { file: file_of(memories), left_out }
+}
+
+fn file_of(memories: [Memory]) -> Text {
+  claim is_file_of(result, memories)
+
   // The writer for spreadsheets would mark the + and - under Duplex, which CHIRP couldn't read.
   var writer = csv.Writer.for_programs(',')
   spec empty = writer
@@ -25,8 +58,8 @@ pub fn to_csv(channels: [Channel], first_number: u32 = 1) -> Text {
   proof row_is_added(empty, writer, [], header)
 
   spec var rows: List<List<Text>> = [header]
-  for at, memory in memories_for(channels, first_number) {
-    invariant has_written(writer, rows) and are_rows_for(rows, channels[..at], first_number)
+  for at, memory in memories {
+    invariant has_written(writer, rows) and are_rows_for(rows, memories[..at])
 
     cells = memory.cells()
     spec before = writer
@@ -37,7 +70,7 @@ pub fn to_csv(channels: [Channel], first_number: u32 = 1) -> Text {
     spec rows += [cells]
   }
 
-  proof file_reads_back(writer, rows, channels, first_number)
+  proof file_reads_back(writer, rows, memories)
   writer.take_text()
 }
 
@@ -83,7 +116,9 @@ table Mode     | tone_cell: Str | cross_cell: Str {
 fn memories_for(channels: [Channel], first_number: u32) -> List<Memory> {
   claim result.size == channels.size
   claim every i, memory in result {
-    memory.number == first_number + i and loads_as(memory, channels[i])
+    memory.number == first_number + i
+      and memory.name == channels[i].name
+      and loads_as(memory, channels[i])
   }
 
   // No channel overwrites another.
@@ -91,19 +126,22 @@ fn memories_for(channels: [Channel], first_number: u32) -> List<Memory> {
     every j in 0..i { result[i].number != result[j].number }
   }
 
-  List.filled_by(channels.size, i => memory_for(channels[i], Int(first_number) + i))
+  List.filled_by(
+    channels.size,
+    i => memory_for(channels[i], Int(first_number) + i, channels[i].name),
+  )
 }
 
 // An odd split is written as its exact distance from the output, which more radios can store than
 // a second frequency.
-fn memory_for(channel: Channel, number: Int) -> Memory {
-  claim result.number == number and loads_as(result, channel)
+fn memory_for(channel: Channel, number: Int, name: Str) -> Memory {
+  claim result.number == number and result.name == name and loads_as(result, channel)
 
   settings = channel.settings()
   shift_hz = settings.transmit_hz - settings.receive_hz
   Memory {
     number,
-    name: channel.name,
+    name,
     frequency: Megahertz.units(settings.receive_hz),
     duplex: if shift_hz > 0 { :plus } else if shift_hz < 0 { :minus } else { :simplex },
     offset: Megahertz.units(shift_hz.abs()),
@@ -141,9 +179,7 @@ const header: List<Text> = [
 
 fn Memory.cells(self) -> List<Text> {
   claim result.size == header.size
-  claim every channel: Channel {
-    if loads_as(self, channel) { is_line_for(bytes_of(result), channel, @number) }
-  }
+  claim is_line_of(bytes_of(result), self)
 
   [
     "{@number}",
@@ -165,10 +201,20 @@ fn Memory.cells(self) -> List<Text> {
 // These say what a Memory stands for, as chirp_format.stet does for the text. They're only for the
 // claims above, and are never compiled.
 
+spec fn is_file_of(file: [u8], memories: [Memory]) -> Bool {
+  has_lines(file, memories.size)
+    and every i in 0..memories.size { is_line_of(lines_of(file)[1 + i], memories[i]) }
+}
+
+spec fn is_line_of(line: [List<u8>], memory: Memory) -> Bool {
+  every channel: Channel {
+    if loads_as(memory, channel) { is_line_for(line, channel, memory.number, memory.name) }
+  }
+}
+
 spec fn loads_as(memory: Memory, channel: Channel) -> Bool {
   settings = channel.settings()
-  memory.name == channel.name
-    and memory.frequency.units == settings.receive_hz
+  memory.frequency.units == settings.receive_hz
     and memory.offset >= 0
     and (memory.duplex is :simplex) == (memory.offset == 0)
     and loaded_transmit_hz(memory) == settings.transmit_hz

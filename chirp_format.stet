@@ -10,13 +10,17 @@ import ./tones { standard_codes, standard_tones }
 // A file's lines, as a CSV reader finds their cells. The first is the header.
 pub spec fn lines_of(file: [u8]) -> List<List<List<u8>>> { csv.table_of(file, ',') }
 
-// The file is well-formed CSV, with CHIRP's header and then one line for each channel, in order.
-pub spec fn is_export_of(file: [u8], channels: [Channel], first_number: Int) -> Bool {
+// The file is well-formed CSV, with CHIRP's header and then this many lines.
+pub spec fn has_lines(file: [u8], count: Int) -> Bool {
   lines = lines_of(file)
-  csv.is_table(file, ',', system.no_limit)
-    and lines.size == 1 + channels.size
-    and is_header(lines[0])
-    and every i in 0..channels.size { is_line_for(lines[1 + i], channels[i], first_number + i) }
+  csv.is_table(file, ',', system.no_limit) and lines.size == 1 + count and is_header(lines[0])
+}
+
+// The file has one line for each channel, in order.
+pub spec fn is_export_of(file: [u8], channels: [Channel], first_number: Int) -> Bool {
+  has_lines(file, channels.size) and every i in 0..channels.size {
+    is_line_for(lines_of(file)[1 + i], channels[i], first_number + i, channels[i].name)
+  }
 }
 
 // No line overwrites another in the radio.
@@ -37,7 +41,7 @@ pub spec fn is_header(line: [List<u8>]) -> Bool {
   ]
 }
 
-pub spec fn is_line_for(line: [List<u8>], channel: Channel, number: Int) -> Bool {
+pub spec fn is_line_for(line: [List<u8>], channel: Channel, number: Int, shown: [u8]) -> Bool {
   [_, name, frequency, duplex, offset, tone, r_tone, c_tone, dtcs, polarity, rx_dtcs, cross, mode] =
     line else return false
   settings = channel.settings()
@@ -71,7 +75,7 @@ pub spec fn is_line_for(line: [List<u8>], channel: Channel, number: Int) -> Bool
     and (tone == "Cross" or cross == "Tone->Tone")
 
   location_of(line) == number
-    and name == channel.name
+    and name == shown
     and has_frequencies(frequency, duplex, offset, settings)
     and has_signals
     and has_valid_columns

@@ -115,6 +115,9 @@ pub fn Radio.obstacle(self, number: Int, settings: Settings) -> Reason? {
   none
 }
 
+// Returns as much of the name as the radio has room for.
+pub fn Radio.shown_name(self, name: Str) -> Text { name.first_chars(@description.longest_name) }
+
 fn Radio.has_memory(self, number: Int) -> Bool {
   @description.first_memory <= number <= @description.last_memory
 }

@@ -10,11 +10,11 @@ spec fn has_written(writer: csv.Writer, rows: [List<Text>]) -> Bool {
     and csv.is_written_table(writer.pending_text(), rows, ',', false)
 }
 
-// These are the header and a line for each channel.
-spec fn are_rows_for(rows: [List<Text>], channels: [Channel], first_number: Int) -> Bool {
-  rows.size == 1 + channels.size and is_header(bytes_of(rows[0])) and every i in 0..channels.size {
-    is_line_for(bytes_of(rows[1 + i]), channels[i], first_number + i)
-  }
+// These are the header and a line for each memory.
+spec fn are_rows_for(rows: [List<Text>], memories: [Memory]) -> Bool {
+  rows.size == 1 + memories.size
+    and is_header(bytes_of(rows[0]))
+    and every i in 0..memories.size { is_line_of(bytes_of(rows[1 + i]), memories[i]) }
 }
 
 spec fn bytes_of(cells: [Text]) -> List<List<u8>> { cells.map(cell => cell.bytes) }
@@ -41,14 +41,9 @@ proof fn row_is_added(
   )
 }
 
-proof fn file_reads_back(
-  writer: csv.Writer,
-  rows: [List<Text>],
-  channels: [Channel],
-  first_number: Int,
-) {
-  require has_written(writer, rows), are_rows_for(rows, channels, first_number)
-  claim is_export_of(writer.pending_text(), channels, first_number)
+proof fn file_reads_back(writer: csv.Writer, rows: [List<Text>], memories: [Memory]) {
+  require has_written(writer, rows), are_rows_for(rows, memories)
+  claim is_file_of(writer.pending_text(), memories)
 
   csv.written_table_reads_back(writer.pending_text(), rows, ',', false)
   prove every k in 0..rows.size { lines_of(writer.pending_text())[k] == bytes_of(rows[k]) }

@@ -57,6 +57,7 @@ expect_refused private-field 'card.channels[0].number = 7'
 expect_refused private-field 'card.channels.push(cards.NumberedChannel { number: 1, channel })'
 expect_refused private-field 'card.refusals.clear()'
 expect_refused unmet-trait 'card = json.decode<Card>("null")'
+expect_refused type-mismatch '_ = chirp.for_radio(card.channels, panic("any radio"))'
 
 # A plan that skipped its own checks would let a bad row through.
 expect_refused private-field 'plan = BandPlan { bands: [] }'
@@ -90,8 +91,10 @@ pub fn BandPlan.united_states() -> BandPlan
 pub fn Channel.settings(self) -> Settings
 pub fn Radio.new(take description: Description) -> Radio fails DescriptionError
 pub fn Radio.obstacle(self, number: Int, settings: Settings) -> Reason?
+pub fn Radio.shown_name(self, name: Str) -> Text
 pub fn Signal.is_standard(self) -> Bool
 pub fn ToneMode.signals(self) -> (Signal, Signal)
+pub fn for_radio(card: Card, radio: Radio) -> Export
 pub fn to_csv(channels: [Channel], first_number: u32 = 1) -> Text
 pub fn validate(entries: [Entry], plan: BandPlan) -> Card
 pub fn validate(row: Row, plan: BandPlan) -> Channel fails Reason

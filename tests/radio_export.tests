@@ -1,0 +1,88 @@
+// Follows a club's card to the files for its members' radios.
+import channels/radios { Description, Radio }
+import ../chirp { Export, LeftOut }
+import ../club { card_of, club_entries, entry, handheld, old_mobile }
+
+fn lines(exported: Export) -> List<Text> { exported.file.lines()[1..].map(line => Text(line)) }
+
+fn reasons(exported: Export) -> List<Text> {
+  exported.left_out.map(left => "{left.number}: {left.reason}")
+}
+
+test "the handheld gets the channels that it can hold, under their card numbers" {
+  exported = chirp.for_radio(card_of(club_entries()), Radio.new(handheld))
+  expect exported.file
+    == chirp.to_csv([])
+      + "0,Dam,145.230000,-,0.600000,Cross,100.0,88.5,023,NN,023,Tone->DTCS,FM\r\n"
+      + "1,Hilltop,146.940000,-,0.600000,Tone,100.0,88.5,023,NN,023,Tone->Tone,FM\r\n"
+      + "2,Calling,146.520000,,0.000000,,88.5,88.5,023,NN,023,Tone->Tone,FM\r\n"
+      + "50,Hilltop,444.106250,+,5.000000,TSQL,100.0,100.0,023,NN,023,Tone->Tone,FM\r\n"
+  expect exported.left_out == [
+    LeftOut { number: 4, name: "Six", reason: :out_of_range(53.09) },
+    LeftOut { number: 5, name: "Zürich Nord", reason: :off_step(146.161) },
+  ]
+}
+
+test "the old mobile gets fewer of them, with no names" {
+  exported = chirp.for_radio(card_of(club_entries()), Radio.new(old_mobile))
+  expect lines(exported) == [
+    "1,,146.940000,-,0.600000,Tone,100.0,88.5,023,NN,023,Tone->Tone,FM",
+    "2,,146.520000,,0.000000,,88.5,88.5,023,NN,023,Tone->Tone,FM",
+  ]
+
+  expect exported.left_out == [
+    LeftOut { number: 0, name: "Dam", reason: :no_such_memory(0) },
+    LeftOut { number: 4, name: "Six", reason: :out_of_range(53.09) },
+    LeftOut { number: 5, name: "Zürich Nord", reason: :off_step(146.161) },
+    LeftOut { number: 50, name: "Hilltop 70cm", reason: :no_such_memory(50) },
+  ]
+}
+
+test "a mended split has the same number in both radios, and its name is cut by code points" {
+  var entries = club_entries()
+  entries[6].row.shift = :split(146.16)
+  card = card_of(entries)
+  rest = "146.760000,-,0.600000,,88.5,88.5,023,NN,023,Tone->Tone,FM"
+  expect lines(chirp.for_radio(card, Radio.new(handheld))).has("5,Zürich ,{rest}")
+  expect lines(chirp.for_radio(card, Radio.new(old_mobile))).has("5,,{rest}")
+}
+
+test "a cross mode that a simpler one can say is loaded, and no tone is dropped to fit" {
+  card = card_of([
+    entry("", 147.06, :minus),
+    entry("", 146.94, :minus, :cross(:tone(100.0), :tone(100.0))),
+    entry("", 146.94, :minus, :cross(:tone(100.0), :off)),
+    entry("", 147.06, :plus),
+    entry("", 146.94, :minus, :cross(:tone(69.3), :code(23))),
+    entry("", 146.94, :minus, :cross(:code(23), :code(23))),
+    entry("", 146.94, :minus, :cross(:tone(100.0), :tone(123.0))),
+  ])
+
+  exported = chirp.for_radio(card, Radio.new(old_mobile))
+  expect lines(exported) == [
+    "1,,147.060000,-,0.600000,,88.5,88.5,023,NN,023,Tone->Tone,FM",
+    "2,,146.940000,-,0.600000,TSQL,100.0,100.0,023,NN,023,Tone->Tone,FM",
+    "3,,146.940000,-,0.600000,Tone,100.0,88.5,023,NN,023,Tone->Tone,FM",
+  ]
+
+  expect reasons(exported) == [
+    "4: 147.66 MHz is in none of the radio's ranges",
+    "5: the radio lacks 69.3 Hz",
+    "6: the radio lacks DCS 023",
+    "7: sending 100.0 Hz and waiting for 123.0 Hz needs a cross mode, and the radio has none",
+  ]
+}
+
+test "a radio with none of the card's memories gets the header alone" {
+  radio = Radio.new(Description { ..handheld, first_memory: 200, last_memory: 200 })
+  exported = chirp.for_radio(card_of(club_entries()), radio)
+  expect exported.file == chirp.to_csv([])
+  expect exported.left_out.map(left => left.number) == [0, 1, 2, 4, 5, 50]
+  expect exported.left_out.all(left => left.reason == :no_such_memory(left.number))
+}
+
+test "a name is cut before it's quoted, and never inside a code point" {
+  card = card_of([entry("Tom, \"east\""), entry("📻📻📻📻📻📻📻📻"), entry("Zu\u{308}rich")])
+  cut = lines(chirp.for_radio(card, Radio.new(handheld))).map(line => Text(line.cut_text(",146").0))
+  expect cut == [`1,"Tom, ""e"`, "2,📻📻📻📻📻📻📻", "3,Zu\u{308}rich"]
+}

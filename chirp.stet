@@ -7,11 +7,12 @@ must not panic
 must terminate
 
 import csv
-import ./cards { Card, Number }
+import ./cards { Card, Number, NumberedChannel }
 import ./channels { Channel, Megahertz, Settings, Signal, Tone }
 import ./chirp_format {
   has_lines, has_unique_locations, is_export_of, is_header, is_line_for, lines_of,
 }
+import ./names
 import ./radios { Radio }
 import ./tones { is_listed }
 
@@ -28,24 +29,27 @@ pub fn to_csv(channels: [Channel], first_number: u32 = 1) -> Text {
 // A channel of the card that a radio can't hold, under its whole name.
 pub data LeftOut { number: Number, name: Text, reason: radios.Reason }
 
-// A radio's file, and what its owner should be told. The list is in number order.
-pub data Export { file: Text, left_out: List<LeftOut> }
+pub type NameClash = names.NameClash
+
+// A radio's file, and what its owner should be told. Both lists are in number order, where a clash
+// goes by its lowest.
+pub data Export { file: Text, left_out: List<LeftOut>, name_clashes: List<NameClash> }
 
 // Returns a file with the card's channels that the radio can hold, each under its card number and
 // with its name cut to fit.
 pub fn for_radio(card: Card, radio: Radio) -> Export {
-  var memories = List<Memory>(), left_out = List<LeftOut>()
-  for numbered in card.channels {
-    number = numbered.number
-    channel = numbered.channel
-    if radio.obstacle(number, channel.settings()) is some(reason) {
-      left_out.push(LeftOut { number, name: channel.name, reason })
+  var loaded = List<NumberedChannel>(), left_out = List<LeftOut>()
+  for each in card.channels {
+    if radio.obstacle(each.number, each.channel.settings()) is some(reason) {
+      left_out.push(LeftOut { number: each.number, name: each.channel.name, reason })
     } else {
-      memories.push(memory_for(channel, number, radio.shown_name(channel.name)))
+      loaded.push(each)
     }
   }
 
-  Export { file: file_of(memories), left_out }
+  memories =
+    loaded.map(each => memory_for(each.channel, each.number, radio.shown_name(each.channel.name)))
+  Export { file: file_of(memories), left_out, name_clashes: names.clashes_among(loaded, radio) }
 }
 
 fn file_of(memories: [Memory]) -> Text {

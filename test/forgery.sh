@@ -94,6 +94,7 @@ pub fn Radio.obstacle(self, number: Int, settings: Settings) -> Reason?
 pub fn Radio.shown_name(self, name: Str) -> Text
 pub fn Signal.is_standard(self) -> Bool
 pub fn ToneMode.signals(self) -> (Signal, Signal)
+pub fn clashes_among(loaded: [NumberedChannel], radio: Radio) -> List<NameClash>
 pub fn for_radio(card: Card, radio: Radio) -> Export
 pub fn to_csv(channels: [Channel], first_number: u32 = 1) -> Text
 pub fn validate(entries: [Entry], plan: BandPlan) -> Card

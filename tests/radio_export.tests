@@ -1,6 +1,6 @@
 // Follows a club's card to the files for its members' radios.
 import channels/radios { Description, Radio }
-import ../chirp { Export, LeftOut }
+import ../chirp { Export, LeftOut, NameClash }
 import ../club { card_of, club_entries, entry, handheld, old_mobile }
 
 fn lines(exported: Export) -> List<Text> { exported.file.lines()[1..].map(line => Text(line)) }
@@ -21,6 +21,8 @@ test "the handheld gets the channels that it can hold, under their card numbers"
     LeftOut { number: 4, name: "Six", reason: :out_of_range(53.09) },
     LeftOut { number: 5, name: "Zürich Nord", reason: :off_step(146.161) },
   ]
+
+  expect exported.name_clashes == [NameClash { name: "Hilltop", numbers: [1, 50] }]
 }
 
 test "the old mobile gets fewer of them, with no names" {
@@ -36,6 +38,8 @@ test "the old mobile gets fewer of them, with no names" {
     LeftOut { number: 5, name: "Zürich Nord", reason: :off_step(146.161) },
     LeftOut { number: 50, name: "Hilltop 70cm", reason: :no_such_memory(50) },
   ]
+
+  expect exported.name_clashes.is_empty()
 }
 
 test "a mended split has the same number in both radios, and its name is cut by code points" {
@@ -85,4 +89,37 @@ test "a name is cut before it's quoted, and never inside a code point" {
   card = card_of([entry("Tom, \"east\""), entry("📻📻📻📻📻📻📻📻"), entry("Zu\u{308}rich")])
   cut = lines(chirp.for_radio(card, Radio.new(handheld))).map(line => Text(line.cut_text(",146").0))
   expect cut == [`1,"Tom, ""e"`, "2,📻📻📻📻📻📻📻", "3,Zu\u{308}rich"]
+}
+
+test "names that were the same already aren't reported, and nor is one that's left out" {
+  card = card_of([
+    entry("Lakeside East"),
+    entry("Net"),
+    entry("Net"),
+    entry("Lakeside West"),
+    entry("Lakeside Six", 52.525),
+  ])
+
+  exported = chirp.for_radio(card, Radio.new(handheld))
+  expect lines(exported).map(line => Text(line.cut(',').0)) == ["1", "2", "3", "4"]
+  expect exported.name_clashes == [NameClash { name: "Lakesid", numbers: [1, 4] }]
+}
+
+test "a clash has every channel that shows the name, and clashes go by their lowest numbers" {
+  card = card_of([
+    entry("Airport 1", number: 3),
+    entry("Airport 2", number: 4),
+    entry("Weather", number: 9),
+    entry("Weather net", number: 5),
+    entry("Weather net", number: 2),
+    entry("Repeater", number: 6),
+    entry("Repeater", number: 7),
+    entry("REPEATER", number: 8),
+    entry("Repeater 2", 52.525),
+  ])
+
+  expect chirp.for_radio(card, Radio.new(handheld)).name_clashes == [
+    NameClash { name: "Weather", numbers: [2, 5, 9] },
+    NameClash { name: "Airport", numbers: [3, 4] },
+  ]
 }

@@ -1,0 +1,193 @@
+// Compares cards and their exports with a slow model that's written from the ticket's words.
+import channels { BandPlan, Megahertz, Row, Signal }
+import csv
+import channels/cards { Entry }
+import channels/radios { Description, Radio, Range }
+import ../chirp { LeftOut, NameClash }
+import ../club { card_of }
+
+// There are few values of each kind, so that numbers and names often collide.
+type Small = Int where 0 <= it <= 8
+
+table DrawnName | text: Str {
+  empty         | ""
+  short         | "Zü"
+  north         | "Zü N"
+  south         | "Zü S"
+  other         | "Net"
+}
+
+table Frequency | hertz: Int {
+  on_both_steps | 146_000_000
+  on_5_khz      | 146_940_000
+  on_6_25_khz   | 147_006_250
+  on_no_step    | 146_161_000
+  in_no_band    | 162_550_000
+}
+
+table DrawnSignal | signal: Signal {
+  off             | :off
+  low_tone        | :tone(69.3)
+  high_tone       | :tone(100)
+  code            | :code(23)
+}
+
+data DrawnEntry {
+  number: Small?,
+  name: DrawnName,
+  receive: Frequency,
+  transmit: Frequency,
+  sent: DrawnSignal,
+  awaited: DrawnSignal,
+}
+
+data DrawnRadio {
+  starts_at_2: Bool,
+  ends_at_5: Bool,
+  ends_at_146_94: Bool,
+  has_6_25_khz: Bool,
+  lacks_low_tone: Bool,
+  has_dcs: Bool,
+  has_cross_modes: Bool,
+  longest_name: Small,
+}
+
+fn Frequency.megahertz(self) -> Megahertz { Megahertz.units(@hertz) }
+
+fn DrawnEntry.is_good(self) -> Bool { @receive != :in_no_band and @transmit != :in_no_band }
+
+fn DrawnEntry.entry(self) -> Entry {
+  row = Row {
+    name: @name.text,
+    output: @receive.megahertz(),
+    shift: :split(@transmit.megahertz()),
+    tone_mode: :cross(@sent.signal, @awaited.signal),
+  }
+
+  Entry { row, number: @number }
+}
+
+fn DrawnRadio.real(self) -> Radio {
+  Radio.new(Description {
+    first_memory: if @starts_at_2 { 2 } else { 0 },
+    last_memory: if @ends_at_5 { 5 } else { Int.max_value() },
+    ranges: [Range { low: 146, high: if @ends_at_146_94 { 146.94 } else { 148 } }],
+    steps_hz: if @has_6_25_khz { [6_250, 5_000] } else { [5_000] },
+    lacking_tones: if @lacks_low_tone { [69.3] } else { [] },
+    has_dcs: @has_dcs,
+    has_cross_modes: @has_cross_modes,
+    longest_name: @longest_name,
+  })
+}
+
+fn DrawnRadio.reason(self, number: Int, drawn: DrawnEntry) -> radios.Reason? {
+  if (@starts_at_2 and number < 2) or (@ends_at_5 and number > 5) { return :no_such_memory(number) }
+  for frequency in [drawn.receive, drawn.transmit] {
+    if @ends_at_146_94 and frequency is :on_6_25_khz { return :out_of_range(frequency.megahertz()) }
+  }
+
+  for frequency in [drawn.receive, drawn.transmit] {
+    if frequency is :on_no_step or (frequency is :on_6_25_khz and not @has_6_25_khz) {
+      return :off_step(frequency.megahertz())
+    }
+  }
+
+  for side in [drawn.sent, drawn.awaited] {
+    if (side is :low_tone and @lacks_low_tone) or (side is :code and not @has_dcs) {
+      return :lacks_signal(side.signal)
+    }
+  }
+
+  is_simple = drawn.sent == drawn.awaited or (drawn.sent != :code and drawn.awaited is :off)
+  if is_simple or @has_cross_modes { return none }
+  :needs_cross_mode(drawn.sent.signal, drawn.awaited.signal)
+}
+
+fn DrawnRadio.cut(self, name: DrawnName) -> Text {
+  name.text.char_list().first_items(@longest_name).map(char => "{char}").join("")
+}
+
+fn expected_numbers(drawn: [DrawnEntry]) -> List<Int> {
+  var numbers = List<Int>()
+  for entry in drawn {
+    var lowest = 1
+    while numbers.has(lowest) or drawn.any(other => other.number == lowest) { lowest += 1 }
+    numbers.push(entry.number else lowest)
+  }
+
+  numbers
+}
+
+// Returns the entries that get onto the card, with their numbers, in number order.
+fn expected_card(drawn: [DrawnEntry]) -> List<(Int, DrawnEntry)> {
+  numbers = expected_numbers(drawn)
+  var card = List<(Int, DrawnEntry)>()
+  for number in 0..=(numbers.max() else 0) {
+    if numbers.find(number) is some(holder) and drawn[holder].is_good() {
+      card.push((number, drawn[holder]))
+    }
+  }
+
+  card
+}
+
+fn rows_of(file: Str) -> List<List<Text>> {
+  var reader = csv.named_reader(file, ','), rows = List<List<Text>>()
+  while reader.next() { rows.push(copy reader.row) }
+  rows
+}
+
+test "every entry is on the card under its number, or is refused" (drawn: List<DrawnEntry>) {
+  entries = drawn.map(each => each.entry())
+  card = card_of(entries)
+  expect card.channels.map(each => (Int(each.number), each.channel.name, each.channel.settings()))
+    == expected_card(drawn).map(((number, each)) => {
+      channel = channels.validate(each.entry().row, BandPlan.united_states())
+      (number, channel.name, channel.settings())
+    })
+
+  var refusals = List<cards.Refusal>()
+  numbers = expected_numbers(drawn)
+  for index, number in numbers {
+    row = entries[index].row
+    _ = channels.validate(row, BandPlan.united_states()) catch reason {
+      refusals.push(cards.Refusal { index, row, number, reason: :bad_row(reason) })
+      continue
+    }
+
+    if numbers[..index].find(number) is some(holder) {
+      refusals.push(cards.Refusal { index, row, number, reason: :number_taken(number, holder) })
+    }
+  }
+
+  expect card.refusals == refusals
+}
+
+test "a radio gets what it can hold, and is told the rest" (
+  drawn: List<DrawnEntry>,
+  radio: DrawnRadio,
+) {
+  exported = chirp.for_radio(card_of(drawn.map(each => each.entry())), radio.real())
+  expect exported.left_out == expected_card(drawn).filter_map(((number, each)) => {
+    LeftOut { number, name: each.name.text, reason: try radio.reason(number, each) }
+  })
+
+  // Apart from its name, each line is what to_csv writes for that channel alone.
+  loaded = expected_card(drawn).filter(((number, each)) => radio.reason(number, each) is none)
+  expect rows_of(exported.file) == loaded.flat_map(((number, each)) => {
+    row = Row { ..each.entry().row, name: radio.cut(each.name) }
+    rows_of(chirp.to_csv([channels.validate(row, BandPlan.united_states())], u32(number)))
+  })
+
+  var clashes = List<NameClash>()
+  for (number, each) in loaded {
+    name = radio.cut(each.name)
+    alike = loaded.filter(((_, other)) => radio.cut(other.name) == name)
+    differ = alike.any(((_, other)) => other.name != each.name)
+    if radio.longest_name > 0 and differ and alike[0].0 == number {
+      clashes.push(NameClash { name, numbers: alike.map(pair => pair.0) })
+    }
+  }
+
+  expect exported.name_clashes == clashes
+}

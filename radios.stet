@@ -7,6 +7,7 @@ must not panic
 must terminate
 
 import ./channels { Megahertz, Settings, Signal, Tone }
+import ./tones { is_listed }
 
 // Both ends count as inside.
 pub data Range { low: Megahertz, high: Megahertz }
@@ -27,6 +28,7 @@ pub data Description {
 }
 
 pub type Radio { pub readonly description: Description }
+  claim is_sound(@description)
 
 pub type DescriptionError =
   | backward_memories(first: Int, last: Int)
@@ -52,6 +54,10 @@ DescriptionError is Shown {
 
 // Fails with the first thing that's wrong with the description.
 pub fn Radio.new(take description: Description) -> Radio fails DescriptionError {
+  claim succeeds == is_sound(old description)
+  claim if succeeds { result.description == old description }
+  claim if fails DescriptionError(error) { is_fault_of(error, old description) }
+
   if description.first_memory > description.last_memory {
     fail :backward_memories(description.first_memory, description.last_memory)
   }
@@ -96,6 +102,9 @@ Reason is Shown {
 
 // Returns the first reason why this memory can't hold these settings, or none if it can.
 pub fn Radio.obstacle(self, number: Int, settings: Settings) -> Reason? {
+  claim (result is none) == can_hold(@description, number, settings)
+  claim if result is some(reason) { is_first_reason(reason, @description, number, settings) }
+
   receive = Megahertz.units(settings.receive_hz)
   transmit = Megahertz.units(settings.transmit_hz)
   sent = settings.transmit_signal
@@ -116,7 +125,11 @@ pub fn Radio.obstacle(self, number: Int, settings: Settings) -> Reason? {
 }
 
 // Returns as much of the name as the radio has room for.
-pub fn Radio.shown_name(self, name: Str) -> Text { name.first_chars(@description.longest_name) }
+pub fn Radio.shown_name(self, name: Str) -> Text {
+  claim is_cut_from(result, name, @description.longest_name)
+
+  name.first_chars(@description.longest_name)
+}
 
 fn Radio.has_memory(self, number: Int) -> Bool {
   @description.first_memory <= number <= @description.last_memory
@@ -147,3 +160,110 @@ fn needs_cross_mode(sent: Signal, awaited: Signal) -> Bool {
 }
 
 fn printed(frequency: Megahertz) -> Text { frequency.text().without_trailing_zeros() }
+
+// The claims above are written in terms of these definitions, which are never compiled.
+
+pub spec fn is_sound(radio: Description) -> Bool {
+  radio.first_memory <= radio.last_memory
+    and radio.ranges.size > 0
+    and radio.steps_hz.size > 0
+    and (every range in radio.ranges { range.low <= range.high })
+    and (every step in radio.steps_hz { step > 0 })
+    and every tone in radio.lacking_tones { is_listed(:tone(tone)) }
+}
+
+pub spec fn is_fault_of(error: DescriptionError, radio: Description) -> Bool {
+  match error {
+    :backward_memories(first, last) =>
+      first == radio.first_memory and last == radio.last_memory and last < first
+    :no_ranges => radio.ranges.size == 0
+    :backward_range(range) => radio.ranges.has(range) and range.high < range.low
+    :no_steps => radio.steps_hz.size == 0
+    :bad_step(step) => radio.steps_hz.has(step) and step <= 0
+    :nonstandard_tone(tone) => radio.lacking_tones.has(tone) and not is_listed(:tone(tone))
+  }
+}
+
+// The radio has the memory, and needn't round a frequency or drop a tone.
+pub spec fn can_hold(radio: Description, number: Int, settings: Settings) -> Bool {
+  is_memory(radio, number)
+    and both_in_range(radio, settings)
+    and both_on_step(radio, settings)
+    and both_available(radio, settings)
+    and (radio.has_cross_modes or has_simple_mode(settings))
+}
+
+// The reason is true, and none that comes before it is.
+pub spec fn is_first_reason(
+  reason: Reason,
+  radio: Description,
+  number: Int,
+  settings: Settings,
+) -> Bool {
+  receive_hz = settings.receive_hz
+  transmit_hz = settings.transmit_hz
+  sent = settings.transmit_signal
+  awaited = settings.receive_signal
+  past_ranges = is_memory(radio, number) and both_in_range(radio, settings)
+  past_steps = past_ranges and both_on_step(radio, settings)
+  match reason {
+    :no_such_memory(missing) => missing == number and not is_memory(radio, number)
+    :out_of_range(frequency) => is_memory(radio, number)
+      and not is_in_range(radio, frequency.units)
+      and frequency.units == if is_in_range(radio, receive_hz) { transmit_hz } else { receive_hz }
+    :off_step(frequency) => past_ranges
+      and not is_on_step(radio, frequency.units)
+      and frequency.units == if is_on_step(radio, receive_hz) { transmit_hz } else { receive_hz }
+    :lacks_signal(signal) => past_steps
+      and not is_available(radio, signal)
+      and signal == if is_available(radio, sent) { awaited } else { sent }
+    :needs_cross_mode(transmit, receive) => past_steps
+      and both_available(radio, settings)
+      and not (radio.has_cross_modes or has_simple_mode(settings))
+      and transmit == sent
+      and receive == awaited
+  }
+}
+
+// What's shown is the start of the name, and has as many of its code points as there's room for.
+pub spec fn is_cut_from(shown: Str, name: Str, longest: Int) -> Bool {
+  name.starts_with(shown) and shown.char_count() == min(name.char_count(), longest)
+}
+
+spec fn is_memory(radio: Description, number: Int) -> Bool {
+  not (number < radio.first_memory or number > radio.last_memory)
+}
+
+spec fn is_in_range(radio: Description, hertz: Int) -> Bool {
+  any range in radio.ranges { range.low.units <= hertz and hertz <= range.high.units }
+}
+
+spec fn is_on_step(radio: Description, hertz: Int) -> Bool {
+  any step in radio.steps_hz { step > 0 and hertz % step == 0 }
+}
+
+spec fn is_available(radio: Description, signal: Signal) -> Bool {
+  (if signal is :tone(tone) { not radio.lacking_tones.has(tone) })
+    and if signal is :code(_) { radio.has_dcs }
+}
+
+spec fn both_in_range(radio: Description, settings: Settings) -> Bool {
+  is_in_range(radio, settings.receive_hz) and is_in_range(radio, settings.transmit_hz)
+}
+
+spec fn both_on_step(radio: Description, settings: Settings) -> Bool {
+  is_on_step(radio, settings.receive_hz) and is_on_step(radio, settings.transmit_hz)
+}
+
+spec fn both_available(radio: Description, settings: Settings) -> Bool {
+  is_available(radio, settings.transmit_signal) and is_available(radio, settings.receive_signal)
+}
+
+// That's no tone, a tone that's only sent, or the same tone or code both ways.
+spec fn has_simple_mode(settings: Settings) -> Bool {
+  sent = settings.transmit_signal
+  match settings.receive_signal {
+    :off => sent is :off | :tone(_)
+    else => sent == settings.receive_signal
+  }
+}

@@ -10,6 +10,8 @@ must terminate
 
 import ./channels { BandPlan, Channel, Row }
 
+part proofs/cards
+
 pub type Number = Int where it >= 0
 
 // An entry that states no number gets the lowest that's free, from 1 up.
@@ -62,18 +64,62 @@ pub fn validate(entries: [Entry], plan: BandPlan) -> Card {
 
 // Returns each entry's number. It never looks at a row, so mending one can't move another.
 fn numbers_for(entries: [Entry]) -> List<Number> {
+  claim is_numbering(result, entries)
+
   stated = Set.of(entries.filter_map(entry => entry.number))
   var numbers = List<Number>(), next = 1
-  for entry in entries {
+  prove every number: Number { stated.has(number) == is_stated(number, entries) }
+  for at, entry in entries {
+    invariant numbers.size == at and 1 <= next <= 2 * entries.size + 2
+    invariant every i in 0..at { is_number_for(numbers[i], entries[i], entries, numbers[..i]) }
+    invariant every number in numbers { number < next or is_stated(number, entries) }
+    invariant all_taken_below(next, entries, numbers)
+
     if entry.number is some(number) {
       numbers.push(number)
       continue
     }
 
-    while stated.has(next) { next += 1 }
+    while stated.has(next) {
+      invariant 1 <= next and all_taken_below(next, entries, numbers)
+      invariant every number in numbers { number < next or is_stated(number, entries) }
+      decreases 2 * entries.size + 1 - next
+
+      proof few_are_taken(next, entries, numbers)
+      next += 1
+    }
+
+    proof few_are_taken(next, entries, numbers)
     numbers.push(next)
     next += 1
   }
 
   numbers
+}
+
+// The claims above are written in terms of these definitions, which are never compiled.
+
+pub spec fn is_numbering(numbers: [Number], entries: [Entry]) -> Bool {
+  numbers.size == entries.size
+    and every i in 0..entries.size { is_number_for(numbers[i], entries[i], entries, numbers[..i]) }
+}
+
+// It's the number that the entry states, or else the lowest from 1 up that isn't taken.
+spec fn is_number_for(number: Int, entry: Entry, entries: [Entry], earlier: [Number]) -> Bool {
+  if entry.number is some(stated) { return number == stated }
+  number >= 1
+    and not is_taken(number, entries, earlier)
+    and all_taken_below(number, entries, earlier)
+}
+
+spec fn all_taken_below(number: Int, entries: [Entry], earlier: [Number]) -> Bool {
+  every lower in 1..number { is_taken(lower, entries, earlier) }
+}
+
+spec fn is_taken(number: Int, entries: [Entry], earlier: [Number]) -> Bool {
+  is_stated(number, entries) or any other in earlier { other == number }
+}
+
+spec fn is_stated(number: Int, entries: [Entry]) -> Bool {
+  any entry in entries { entry.number is some(stated) and stated == number }
 }

@@ -8,7 +8,7 @@ must be proved
 must not panic
 must terminate
 
-import ./channels { BandPlan, Channel, Row }
+import ./channels { BandPlan, Channel, Row, first_fault, is_channel_for, is_resolvable, is_true_of }
 
 part proofs/cards
 
@@ -36,13 +36,40 @@ Reason is Shown {
 pub data Refusal { index: Size, row: Row, number: Number, reason: Reason }
 
 // The channels are in the order of their numbers, and the refusals in the order of the entries.
-pub type Card { pub readonly channels: List<NumberedChannel>, pub readonly refusals: List<Refusal> }
+// `source` exists only in proofs. Whatever makes or changes a Card, even in this module, has to
+// show entries and a plan that give exactly these.
+pub type Card {
+  pub readonly channels: List<NumberedChannel>,
+  pub readonly refusals: List<Refusal>,
+  source: ProofOnly<Source>,
+}
+  claim has_rising_numbers(@channels)
+  claim is_numbering(@source.numbers, @source.entries)
+  claim lists_accepted(@channels, @source, @source.entries.size)
+  claim lists_refused(@refusals, @source, @source.entries.size)
+  claim @channels.size + @refusals.size == @source.entries.size
+
+// `numbers` has one for each entry.
+data Source { entries: List<Entry>, plan: BandPlan, numbers: List<Number> }
 
 // Validates and numbers the entries. One that's refused still holds its number, which stays empty.
 pub fn validate(entries: [Entry], plan: BandPlan) -> Card {
+  claim result.source.entries == entries and identical(result.source.plan, plan)
+
   numbers = numbers_for(entries)
+  spec source = Source { entries, plan, numbers }
   var holders = Map<Number, Size>(), issued = List<NumberedChannel>(), refusals = List<Refusal>()
   for index, entry in entries {
+    invariant every number, holder in holders {
+      holder < index and is_holder(holder, number, numbers)
+    }
+
+    invariant every i in 0..index { holders.has(numbers[i]) }
+    invariant every each in issued { holders.has(each.number) }
+    invariant issued.all_distinct(each => each.number)
+    invariant lists_accepted(issued, source, index) and lists_refused(refusals, source, index)
+    invariant issued.size + refusals.size == index
+
     row = entry.row
     number = numbers[index]
     holder = holders.get_or_insert(number, index)
@@ -59,7 +86,7 @@ pub fn validate(entries: [Entry], plan: BandPlan) -> Card {
   }
 
   issued.sort_by_int(each => each.number)
-  Card { channels: issued, refusals }
+  Card { channels: issued, refusals, source: proof_only(source) }
 }
 
 // Returns each entry's number. It never looks at a row, so mending one can't move another.
@@ -99,7 +126,73 @@ fn numbers_for(entries: [Entry]) -> List<Number> {
 
 // The claims above are written in terms of these definitions, which are never compiled.
 
-pub spec fn is_numbering(numbers: [Number], entries: [Entry]) -> Bool {
+// No two channels share a number.
+pub spec fn has_rising_numbers(listed: [NumberedChannel]) -> Bool {
+  every i in 0..listed.size {
+    every j in 0..i { listed[j].number < listed[i].number }
+  }
+}
+
+// These are the channels of the accepted entries among the first `count`, each under its number.
+spec fn lists_accepted(listed: [NumberedChannel], source: Source, count: Int) -> Bool {
+  (every each in listed {
+    any i in 0..count { is_accepted(source, i) and is_issued_for(each, source, i) }
+  })
+    and every i in 0..count {
+      if is_accepted(source, i) {
+        any each in listed { is_issued_for(each, source, i) }
+      }
+    }
+}
+
+// These are the other entries among the first `count`, in order.
+spec fn lists_refused(refusals: [Refusal], source: Source, count: Int) -> Bool {
+  (every i in 1..refusals.size { refusals[i - 1].index < refusals[i].index })
+    and (every refusal in refusals { refusal.index < count and is_true_refusal(refusal, source) })
+    and every i in 0..count {
+      is_accepted(source, i) or any refusal in refusals { refusal.index == i }
+    }
+}
+
+spec fn is_accepted(source: Source, index: Int) -> Bool {
+  source.entries.get(index) is some(entry)
+    and source.numbers.get(index) is some(number)
+    and is_resolvable(entry.row, source.plan)
+    and is_holder(index, number, source.numbers)
+}
+
+spec fn is_issued_for(issued: NumberedChannel, source: Source, index: Int) -> Bool {
+  source.entries.get(index) is some(entry)
+    and source.numbers.get(index) == issued.number
+    and is_channel_for(issued.channel, entry.row, source.plan)
+}
+
+// A row's own fault comes first, and only a number that both entries state can be taken.
+spec fn is_true_refusal(refusal: Refusal, source: Source) -> Bool {
+  entry = source.entries.get(refusal.index) else return false
+  row = entry.row
+  refusal.row == row
+    and source.numbers.get(refusal.index) == refusal.number
+    and match refusal.reason {
+      :bad_row(reason) => not is_resolvable(row, source.plan)
+        and is_true_of(reason, row, source.plan)
+        and first_fault(row, source.plan) == reason
+      :number_taken(number, holder) => is_resolvable(row, source.plan)
+        and entry.number == number
+        and holder < refusal.index
+        and source.entries[holder].number == number
+        and is_holder(holder, number, source.numbers)
+    }
+}
+
+// It's the first entry with that number, whether or not its row is good.
+spec fn is_holder(index: Int, number: Int, numbers: [Number]) -> Bool {
+  0 <= index < numbers.size
+    and numbers[index] == number
+    and every i in 0..index { numbers[i] != number }
+}
+
+spec fn is_numbering(numbers: [Number], entries: [Entry]) -> Bool {
   numbers.size == entries.size
     and every i in 0..entries.size { is_number_for(numbers[i], entries[i], entries, numbers[..i]) }
 }

@@ -100,6 +100,6 @@ pub fn to_csv(channels: [Channel], first_number: u32 = 1) -> Text
 pub fn validate(entries: [Entry], plan: BandPlan) -> Card
 pub fn validate(row: Row, plan: BandPlan) -> Channel fails Reason
 pub fn validate_all(rows: [Row], plan: BandPlan) -> Outcome
-pub type Card { pub readonly channels: List<NumberedChannel>, pub readonly refusals: List<Refusal> }
+pub type Card { pub readonly channels: List<NumberedChannel>, pub readonly refusals: List<Refusal>, … }
 pub type Channel { pub readonly name: Text, … }
 END

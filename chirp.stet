@@ -10,10 +10,11 @@ import csv
 import ./cards { Card, Number, NumberedChannel }
 import ./channels { Channel, Megahertz, Settings, Signal, Tone }
 import ./chirp_format {
-  has_lines, has_unique_locations, is_export_of, is_header, is_line_for, lines_of,
+  has_lines, has_no_cross_mode, has_unique_locations, is_export_of, is_header, is_line_for,
+  is_numbered_export_of, lines_of,
 }
 import ./names
-import ./radios { Radio }
+import ./radios { Description, Radio, can_hold, is_first_reason }
 import ./tones { is_listed }
 
 part proofs/chirp
@@ -38,8 +39,28 @@ pub data Export { file: Text, left_out: List<LeftOut>, name_clashes: List<NameCl
 // Returns a file with the card's channels that the radio can hold, each under its card number and
 // with its name cut to fit.
 pub fn for_radio(card: Card, radio: Radio) -> Export {
+  spec description = radio.description
+  spec held = held_by(description, card.channels)
+
+  claim is_numbered_export_of(result.file, held, description.longest_name)
+  claim lists_left_out(result.left_out, card.channels, description)
+
+  // No channel overwrites another or goes missing, and no line asks for a mode that the radio
+  // lacks.
+  claim has_unique_locations(result.file)
+  claim has_lines(result.file, card.channels.size - result.left_out.size)
+  claim description.has_cross_modes or has_no_cross_mode(result.file)
+
   var loaded = List<NumberedChannel>(), left_out = List<LeftOut>()
-  for each in card.channels {
+  for at, each in card.channels {
+    invariant identical(loaded, held_by(description, card.channels[..at]))
+    invariant lists_left_out(left_out, card.channels[..at], description)
+    invariant loaded.size + left_out.size == at
+    invariant cards.has_rising_numbers(loaded)
+    invariant every earlier in loaded {
+      every i in at..card.channels.size { earlier.number < card.channels[i].number }
+    }
+
     if radio.obstacle(each.number, each.channel.settings()) is some(reason) {
       left_out.push(LeftOut { number: each.number, name: each.channel.name, reason })
     } else {
@@ -200,6 +221,22 @@ fn Memory.cells(self) -> List<Text> {
     @tones.mode.cross_cell,
     "FM",
   ]
+}
+
+// These say which of a card's channels a radio gets. They're only for the claims above.
+
+spec fn held_by(radio: Description, listed: [NumberedChannel]) -> List<NumberedChannel> {
+  listed.filter(each => can_hold(radio, each.number, each.channel.settings()))
+}
+
+// There's one item for each of the other channels, in order, with the first reason that's true.
+spec fn lists_left_out(left_out: [LeftOut], listed: [NumberedChannel], radio: Description) -> Bool {
+  others = listed.filter(each => not can_hold(radio, each.number, each.channel.settings()))
+  left_out.size == others.size and every i, other in others {
+    left_out[i].number == other.number
+      and left_out[i].name == other.channel.name
+      and is_first_reason(left_out[i].reason, radio, other.number, other.channel.settings())
+  }
 }
 
 // These say what a Memory stands for, as chirp_format.stet does for the text. They're only for the

@@ -4,6 +4,7 @@
 
 import csv
 import system
+import ./cards { NumberedChannel }
 import ./channels { Channel, Settings, Signal }
 import ./tones { standard_codes, standard_tones }
 
@@ -21,6 +22,27 @@ pub spec fn is_export_of(file: [u8], channels: [Channel], first_number: Int) -> 
   has_lines(file, channels.size) and every i in 0..channels.size {
     is_line_for(lines_of(file)[1 + i], channels[i], first_number + i, channels[i].name)
   }
+}
+
+// The file has one line for each channel, in order, under its own number and with its name cut.
+pub spec fn is_numbered_export_of(
+  file: [u8],
+  loaded: [NumberedChannel],
+  longest_name: Int,
+) -> Bool {
+  has_lines(file, loaded.size) and every i, each in loaded {
+    is_line_for(
+      lines_of(file)[1 + i],
+      each.channel,
+      each.number,
+      each.channel.name.first_chars(longest_name),
+    )
+  }
+}
+
+pub spec fn has_no_cross_mode(file: [u8]) -> Bool {
+  lines = lines_of(file)
+  every i in 1..lines.size { lines[i].get(5) is some(tone) and tone != "Cross" }
 }
 
 // No line overwrites another in the radio.

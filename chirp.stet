@@ -44,6 +44,7 @@ pub fn for_radio(card: Card, radio: Radio) -> Export {
 
   claim is_numbered_export_of(result.file, held, description.longest_name)
   claim lists_left_out(result.left_out, card.channels, description)
+  claim names.are_clashes_of(result.name_clashes, held, description.longest_name)
 
   // No channel overwrites another or goes missing, and no line asks for a mode that the radio
   // lacks.

@@ -60,12 +60,7 @@ pub fn validate(entries: [Entry], plan: BandPlan) -> Card {
   spec source = Source { entries, plan, numbers }
   var holders = Map<Number, Size>(), issued = List<NumberedChannel>(), refusals = List<Refusal>()
   for index, entry in entries {
-    invariant every number, holder in holders {
-      holder < index and is_holder(holder, number, numbers)
-    }
-
-    invariant every i in 0..index { holders.has(numbers[i]) }
-    invariant every each in issued { holders.has(each.number) }
+    invariant every number, at in holders { at < index and is_holder(at, number, numbers) }
     invariant issued.all_distinct(each => each.number)
     invariant lists_accepted(issued, source, index) and lists_refused(refusals, source, index)
     invariant issued.size + refusals.size == index
@@ -95,11 +90,12 @@ fn numbers_for(entries: [Entry]) -> List<Number> {
 
   stated = Set.of(entries.filter_map(entry => entry.number))
   var numbers = List<Number>(), next = 1
-  prove every number: Number { stated.has(number) == is_stated(number, entries) }
   for at, entry in entries {
     invariant numbers.size == at and 1 <= next <= 2 * entries.size + 2
     invariant every i in 0..at { is_number_for(numbers[i], entries[i], entries, numbers[..i]) }
     invariant every number in numbers { number < next or is_stated(number, entries) }
+
+    // Every lower number is taken, so the search never has to go back.
     invariant all_taken_below(next, entries, numbers)
 
     if entry.number is some(number) {
@@ -108,8 +104,6 @@ fn numbers_for(entries: [Entry]) -> List<Number> {
     }
 
     while stated.has(next) {
-      invariant 1 <= next and all_taken_below(next, entries, numbers)
-      invariant every number in numbers { number < next or is_stated(number, entries) }
       decreases 2 * entries.size + 1 - next
 
       proof few_are_taken(next, entries, numbers)

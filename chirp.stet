@@ -55,12 +55,8 @@ pub fn for_radio(card: Card, radio: Radio) -> Export {
   var loaded = List<NumberedChannel>(), left_out = List<LeftOut>()
   for at, each in card.channels {
     invariant identical(loaded, held_by(description, card.channels[..at]))
-    invariant lists_left_out(left_out, card.channels[..at], description)
     invariant loaded.size + left_out.size == at
     invariant cards.has_rising_numbers(loaded)
-    invariant every earlier in loaded {
-      every i in at..card.channels.size { earlier.number < card.channels[i].number }
-    }
 
     if radio.obstacle(each.number, each.channel.settings()) is some(reason) {
       left_out.push(LeftOut { number: each.number, name: each.channel.name, reason })
@@ -85,6 +81,7 @@ fn file_of(memories: [Memory]) -> Text {
 
   spec var rows: List<List<Text>> = [header]
   for at, memory in memories {
+    // The text so far reads back as the header and a line for each memory that's done.
     invariant has_written(writer, rows) and are_rows_for(rows, memories[..at])
 
     cells = memory.cells()

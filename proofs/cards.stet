@@ -52,9 +52,4 @@ proof fn numberings_agree(a: [Number], before: [Entry], b: [Number], after: [Ent
   if count == 0 { return }
   last = count - 1
   numberings_agree(a, before, b, after, last)
-  prove every number: Number {
-    is_taken(number, before, a[..last]) == is_taken(number, after, b[..last])
-  }
-
-  prove a[last] == b[last]
 }

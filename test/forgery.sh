@@ -13,6 +13,7 @@ check_with() {
 import channels { BandPlan, Channel, Row }
 import channels/cards { Card, Entry }
 import channels/chirp
+import channels/radios { Radio }
 import json
 
 fn main() {
@@ -33,10 +34,10 @@ fail() {
   exit 1
 }
 
-# Line 11 is the statement's.
+# Line 12 is the statement's.
 expect_refused() {
   if check_with "$2"; then fail "this compiled: $2"; fi
-  grep -q "tool.stet:11:[0-9]*: error: $1:" "$work/report" || fail "expected $1 for: $2"
+  grep -q "tool.stet:12:[0-9]*: error: $1:" "$work/report" || fail "expected $1 for: $2"
 }
 
 check_with 'channel = channels.validate(row, plan)' || fail "an honest tool didn't compile"
@@ -62,6 +63,10 @@ expect_refused type-mismatch '_ = chirp.for_radio(card.channels, panic("any radi
 # A plan that skipped its own checks would let a bad row through.
 expect_refused private-field 'plan = BandPlan { bands: [] }'
 expect_refused private-field 'plan.bands.clear()'
+
+# And a radio that skipped its own could have a step of 0.
+expect_refused private-field '_ = Radio { description: panic("any description") }'
+expect_refused private-field 'var radio = Radio.new(panic("any")); radio.description.steps_hz.push(0)'
 
 # A way around the validator could have any name, and needn't mention a Channel: it might return one
 # under an alias, or export bare Settings. So this lists every call that the package offers, and the

@@ -60,7 +60,11 @@ pub fn validate(entries: [Entry], plan: BandPlan) -> Card {
   spec source = Source { entries, plan, numbers }
   var holders = Map<Number, Size>(), issued = List<NumberedChannel>(), refusals = List<Refusal>()
   for index, entry in entries {
-    invariant every number, at in holders { at < index and is_holder(at, number, numbers) }
+    // Each number so far has its first entry as its holder, so no second channel can get it.
+    invariant (every number, at in holders { at < index and is_holder(at, number, numbers) })
+      and (every i in 0..index { holders.has(numbers[i]) })
+      and every each in issued { holders.has(each.number) }
+
     invariant issued.all_distinct(each => each.number)
     invariant lists_accepted(issued, source, index) and lists_refused(refusals, source, index)
     invariant issued.size + refusals.size == index

@@ -8,11 +8,13 @@ pub data NameClash { name: Text, numbers: List<Number> }
 
 // The clashes, and the numbers in each, keep the order of the channels.
 pub fn clashes_among(loaded: [NumberedChannel], radio: Radio) -> List<NameClash> {
-  claim are_clashes_of(result, loaded, radio.description.longest_name)
+  spec longest = radio.description.longest_name
 
+  claim are_clashes_of(result, loaded, longest)
+
+  // A radio that shows no names has none to confuse.
   if radio.description.longest_name == 0 { return [] }
 
-  spec longest = radio.description.longest_name
   groups = loaded.group_by(each => radio.shown_name(each.channel.name))
   prove every name, group in groups { identical(group, showing(name, loaded, longest)) }
   prove every each in loaded { groups.has(cut(each, longest)) }

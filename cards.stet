@@ -9,6 +9,7 @@ must not panic
 must terminate
 
 import ./channels { BandPlan, Channel, Row, first_fault, is_channel_for, is_resolvable, is_true_of }
+import ./talk_arounds
 
 part proofs/cards
 
@@ -35,12 +36,17 @@ Reason is Shown {
 // An entry that isn't on the card. Its index among the entries counts from 0.
 pub data Refusal { index: Size, row: Row, number: Number, reason: Reason }
 
-// The channels are in the order of their numbers, and the refusals in the order of the entries.
+pub type Distance = talk_arounds.Distance
+pub type MissingTalkAround = talk_arounds.Missing
+pub type TalkAroundReason = talk_arounds.Reason
+
+// The channels and the missing talk-arounds are in number order, and the refusals in entry order.
 // `source` exists only in proofs. Whatever makes or changes a Card, even in this module, has to
 // show entries and a plan that give exactly these.
 pub type Card {
   pub readonly channels: List<NumberedChannel>,
   pub readonly refusals: List<Refusal>,
+  pub readonly missing_talk_arounds: List<MissingTalkAround>,
   source: ProofOnly<Source>,
 }
   claim has_rising_numbers(@channels)
@@ -53,7 +59,8 @@ pub type Card {
 data Source { entries: List<Entry>, plan: BandPlan, numbers: List<Number> }
 
 // Validates and numbers the entries. One that's refused still holds its number, which stays empty.
-pub fn validate(entries: [Entry], plan: BandPlan) -> Card {
+// Given a distance, each repeater also gets a talk-around, that far above its own number.
+pub fn validate(entries: [Entry], plan: BandPlan, talk_around_distance: Distance? = none) -> Card {
   claim result.source.entries == entries and identical(result.source.plan, plan)
 
   numbers = numbers_for(entries)
@@ -85,7 +92,12 @@ pub fn validate(entries: [Entry], plan: BandPlan) -> Card {
   }
 
   issued.sort_by_int(each => each.number)
-  Card { channels: issued, refusals, source: proof_only(source) }
+  var missing_talk_arounds = List<MissingTalkAround>()
+  if talk_around_distance is some(distance) {
+    missing_talk_arounds = talk_arounds.add_to(edit issued, distance, holders, plan)
+  }
+
+  Card { channels: issued, refusals, missing_talk_arounds, source: proof_only(source) }
 }
 
 // Returns each entry's number. It never looks at a row, so mending one can't move another.

@@ -1,5 +1,5 @@
 import ./channels { Band }
-import ./club { card_of, club_entries, entry }
+import ./club { card_of, club_entries, entry, five_entries }
 
 const off_two_meters =
   Reason.bad_row(:transmit_outside_band(Band { low: 144, high: 148, standard_offset: 0.6 }))
@@ -58,7 +58,100 @@ test "no entries make an empty card" {
   expect card.channels.is_empty() and card.refusals.is_empty()
 }
 
+test "each accepted repeater gets a talk-around, the distance above its own number" {
+  var entries = five_entries()
+  card = card_of(entries, 100)
+  expect card.listing() == [
+    "0 Dam",
+    "1 Hilltop 2m",
+    "2 Calling",
+    "50 Hilltop 70cm",
+    "100 TA Dam",
+    "101 TA Hilltop 2m",
+    "150 TA Hilltop 70cm",
+  ]
+
+  expect card.refusals
+    == [Refusal { index: 1, row: entries[1].row, number: 3, reason: off_two_meters }]
+  expect card.missing_talk_arounds.is_empty()
+
+  entries[1].row.shift = :minus
+  expect card_of(entries, 100).listing() == [
+    "0 Dam",
+    "1 Hilltop 2m",
+    "2 Calling",
+    "3 Quarry",
+    "50 Hilltop 70cm",
+    "100 TA Dam",
+    "101 TA Hilltop 2m",
+    "103 TA Quarry",
+    "150 TA Hilltop 70cm",
+  ]
+}
+
+test "a card that's made without a distance has no talk-arounds" {
+  card = validate(five_entries(), BandPlan.united_states())
+  expect card.listing() == ["0 Dam", "1 Hilltop 2m", "2 Calling", "50 Hilltop 70cm"]
+  expect card.missing_talk_arounds.is_empty()
+}
+
+test "a channel that transmits on its output gets no talk-around, however its row puts it" {
+  entries = [
+    entry("A", 146.76, :split(146.76)),
+    entry("B", 146.76, :offset(0)),
+    entry("C", 146.76, :split(146.161)),
+  ]
+
+  card = card_of(entries, 10)
+  expect card.listing() == ["1 A", "2 B", "3 C", "13 TA C"]
+  expect card.missing_talk_arounds.is_empty()
+
+  settings = card.channels[3].channel.settings()
+  expect settings.receive_hz == 146_760_000 and settings.transmit_hz == 146_760_000
+}
+
+test "a talk-around never takes an entry's number, whether it's stated or given" {
+  entries = [entry("C", 146.94, :minus, number: 3), entry("A", 146.76, :minus), entry("B")]
+  expect card_of(entries, 1).listing() == ["1 A", "2 B", "3 C", "4 TA C"]
+  expect card_of(entries, 1).missing_talk_arounds
+    == [MissingTalkAround { number: 1, name: "A", reason: :number_taken(2, 2) }]
+
+  expect card_of(entries, 2).listing() == ["1 A", "2 B", "3 C", "5 TA C"]
+  expect card_of(entries, 2).missing_talk_arounds
+    == [MissingTalkAround { number: 1, name: "A", reason: :number_taken(3, 0) }]
+  expect card_of(entries, 2).refusals.is_empty()
+}
+
+test "a refused entry's number stays empty, so mending its row displaces no talk-around" {
+  var entries = [entry("Hilltop", 146.94, :minus), entry("Quarry", 147.99, :plus, number: 11)]
+  card = card_of(entries, 10)
+  expect card.listing() == ["1 Hilltop"]
+  expect card.missing_talk_arounds
+    == [MissingTalkAround { number: 1, name: "Hilltop", reason: :number_taken(11, 1) }]
+
+  entries[1].row.shift = :minus
+  mended = card_of(entries, 10)
+  expect mended.listing() == ["1 Hilltop", "11 Quarry", "21 TA Quarry"]
+  expect mended.missing_talk_arounds == card.missing_talk_arounds
+}
+
+test "an entry that's refused for its number gets no talk-around" {
+  card = card_of([entry("A", number: 4), entry("B", 146.94, :minus, number: 4)], 10)
+  expect card.listing() == ["4 A"]
+  expect card.missing_talk_arounds.is_empty()
+}
+
+test "a talk-around's number may be the largest Int, and one beyond that is missing" {
+  entries = [entry("A", 146.94, :minus, number: 0), entry("B", 146.76, :minus)]
+  card = card_of(entries, Int.max_value())
+  expect card.listing() == ["0 A", "1 B", "9223372036854775807 TA A"]
+  expect card.missing_talk_arounds
+    == [MissingTalkAround { number: 1, name: "B", reason: :number_too_large }]
+}
+
 test "a reason says what to mend" {
   expect "{Reason.number_taken(7, 0)}" == "the entry at index 0 holds number 7"
+  expect "{TalkAroundReason.number_taken(11, 2)}" == "the entry at index 2 holds number 11"
+  expect "{TalkAroundReason.number_too_large}" == "its number would be above 9223372036854775807"
   expect "{off_two_meters}" == "it wouldn't transmit inside the band from 144 to 148 MHz"
 }

@@ -1,5 +1,5 @@
 // The club and its members' radios, which several modules' tests use.
-import ./cards { Card, Entry, Number }
+import ./cards { Card, Distance, Entry, Number }
 import ./channels { BandPlan, Megahertz, Row, Shift, ToneMode }
 import ./radios { Description, Range }
 
@@ -13,7 +13,9 @@ pub fn entry(
   Entry { row: Row { name, output, shift, tone_mode }, number }
 }
 
-pub fn card_of(entries: [Entry]) -> Card { cards.validate(entries, BandPlan.united_states()) }
+pub fn card_of(entries: [Entry], distance: Distance? = none) -> Card {
+  cards.validate(entries, BandPlan.united_states(), distance)
+}
 
 // Quarry would transmit outside its band, and Zürich Nord's split is on no usual tuning step.
 pub fn club_entries() -> List<Entry> {
@@ -26,6 +28,11 @@ pub fn club_entries() -> List<Entry> {
     entry("Dam", 145.23, :minus, :cross(:tone(100.0), :code(23)), number: 0),
     entry("Zürich Nord", 146.76, :split(146.161)),
   ]
+}
+
+// The club's entries without Six and Zürich Nord.
+pub fn five_entries() -> List<Entry> {
+  club_entries().filter(each => each.row.name != "Six" and each.row.name != "Zürich Nord")
 }
 
 pub const handheld = Description {

@@ -52,13 +52,17 @@ expect_refused unmet-trait 'channel = json.decode<Channel>("null")'
 expect_refused type-mismatch '_ = chirp.to_csv([channel.settings()])'
 expect_refused type-mismatch '_ = chirp.to_csv([row])'
 
-expect_refused private-field 'card = Card { channels: [], refusals: [] }'
+expect_refused private-field 'card = Card { channels: [], refusals: [], missing_talk_arounds: [] }'
 expect_refused private-field 'card = Card { ..card, refusals: [] }'
 expect_refused private-field 'card.channels[0].number = 7'
 expect_refused private-field 'card.channels.push(cards.NumberedChannel { number: 1, channel })'
 expect_refused private-field 'card.refusals.clear()'
+expect_refused private-field 'card.missing_talk_arounds.clear()'
 expect_refused unmet-trait 'card = json.decode<Card>("null")'
 expect_refused type-mismatch '_ = chirp.for_radio(card.channels, panic("any radio"))'
+
+# A distance of 0 would put a talk-around on its repeater's own number.
+expect_refused literal-range 'card = cards.validate([], plan, talk_around_distance: 0)'
 
 # A plan that skipped its own checks would let a bad row through.
 expect_refused private-field 'plan = BandPlan { bands: [] }'
@@ -99,12 +103,13 @@ pub fn Radio.obstacle(self, number: Int, settings: Settings) -> Reason?
 pub fn Radio.shown_name(self, name: Str) -> Text
 pub fn Signal.is_standard(self) -> Bool
 pub fn ToneMode.signals(self) -> (Signal, Signal)
+pub fn add_to(edit listed: List<NumberedChannel>, distance: Distance, holders: Map<Number, Size>, plan: BandPlan) -> List<Missing>
 pub fn clashes_among(loaded: [NumberedChannel], radio: Radio) -> List<NameClash>
 pub fn for_radio(card: Card, radio: Radio) -> Export
 pub fn to_csv(channels: [Channel], first_number: u32 = 1) -> Text
-pub fn validate(entries: [Entry], plan: BandPlan) -> Card
+pub fn validate(entries: [Entry], plan: BandPlan, talk_around_distance: Distance? = none) -> Card
 pub fn validate(row: Row, plan: BandPlan) -> Channel fails Reason
 pub fn validate_all(rows: [Row], plan: BandPlan) -> Outcome
-pub type Card { pub readonly channels: List<NumberedChannel>, pub readonly refusals: List<Refusal>, … }
+pub type Card { pub readonly channels: List<NumberedChannel>, pub readonly refusals: List<Refusal>, pub readonly missing_talk_arounds: List<MissingTalkAround>, … }
 pub type Channel { pub readonly name: Text, … }
 END

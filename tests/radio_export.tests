@@ -1,7 +1,7 @@
 // Follows a club's card to the files for its members' radios.
 import channels/radios { Description, Radio }
 import ../chirp { Export, LeftOut, NameClash }
-import ../club { card_of, club_entries, entry, handheld, old_mobile }
+import ../club { card_of, club_entries, entry, five_entries, handheld, old_mobile }
 
 fn lines(exported: Export) -> List<Text> { exported.file.lines()[1..].map(line => Text(line)) }
 
@@ -121,5 +121,52 @@ test "a clash has every channel that shows the name, and clashes go by their low
   expect chirp.for_radio(card, Radio.new(handheld)).name_clashes == [
     NameClash { name: "Weather", numbers: [2, 5, 9] },
     NameClash { name: "Airport", numbers: [3, 4] },
+  ]
+}
+
+test "talk-arounds are exported among the other channels, and their cut names can clash" {
+  exported = chirp.for_radio(card_of(five_entries(), 10), Radio.new(handheld))
+  expect exported.file
+    == chirp.to_csv([])
+      + "0,Dam,145.230000,-,0.600000,Cross,100.0,88.5,023,NN,023,Tone->DTCS,FM\r\n"
+      + "1,Hilltop,146.940000,-,0.600000,Tone,100.0,88.5,023,NN,023,Tone->Tone,FM\r\n"
+      + "2,Calling,146.520000,,0.000000,,88.5,88.5,023,NN,023,Tone->Tone,FM\r\n"
+      + "10,TA Dam,145.230000,,0.000000,DTCS,88.5,88.5,023,NN,023,Tone->Tone,FM\r\n"
+      + "11,TA Hill,146.940000,,0.000000,,88.5,88.5,023,NN,023,Tone->Tone,FM\r\n"
+      + "50,Hilltop,444.106250,+,5.000000,TSQL,100.0,100.0,023,NN,023,Tone->Tone,FM\r\n"
+      + "60,TA Hill,444.106250,,0.000000,TSQL,100.0,100.0,023,NN,023,Tone->Tone,FM\r\n"
+  expect exported.left_out.is_empty()
+  expect exported.name_clashes == [
+    NameClash { name: "Hilltop", numbers: [1, 50] },
+    NameClash { name: "TA Hill", numbers: [11, 60] },
+  ]
+}
+
+test "a talk-around beyond the radio's memories is left out, and its name clashes with none" {
+  exported = chirp.for_radio(card_of(five_entries(), 100), Radio.new(handheld))
+  expect lines(exported).map(line => Text(line.cut(',').0)) == ["0", "1", "2", "50", "100", "101"]
+  expect exported.left_out
+    == [LeftOut { number: 150, name: "TA Hilltop 70cm", reason: :no_such_memory(150) }]
+  expect exported.name_clashes == [NameClash { name: "Hilltop", numbers: [1, 50] }]
+}
+
+test "a radio gets a talk-around that it can hold, even if it can't hold the repeater" {
+  entries = [
+    entry("", 147.06, :plus),
+    entry("", 146.94, :minus, :cross(:tone(100.0), :tone(123.0))),
+    entry("", 146.94, :minus, :cross(:off, :code(23))),
+  ]
+
+  exported = chirp.for_radio(card_of(entries, 10), Radio.new(old_mobile))
+  expect lines(exported) == [
+    "11,,147.060000,,0.000000,,88.5,88.5,023,NN,023,Tone->Tone,FM",
+    "12,,146.940000,,0.000000,TSQL,123.0,123.0,023,NN,023,Tone->Tone,FM",
+  ]
+
+  expect reasons(exported) == [
+    "1: 147.66 MHz is in none of the radio's ranges",
+    "2: sending 100.0 Hz and waiting for 123.0 Hz needs a cross mode, and the radio has none",
+    "3: the radio lacks DCS 023",
+    "13: the radio lacks DCS 023",
   ]
 }

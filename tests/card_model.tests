@@ -1,13 +1,14 @@
-// Compares cards and their exports with a slow model that's written from the ticket's words.
+// Compares cards and their exports with a slow model that's written from the tickets' words.
 import channels { BandPlan, Megahertz, Row, Signal }
 import csv
-import channels/cards { Entry }
+import channels/cards { Entry, MissingTalkAround }
 import channels/radios { Description, Radio, Range }
 import ../chirp { LeftOut, NameClash }
 import ../club { card_of }
 
 // There are few values of each kind, so that numbers and names often collide.
 type Small = Int where 0 <= it <= 8
+type SmallDistance = Int where 1 <= it <= 9
 
 table DrawnName | text: Str {
   empty         | ""
@@ -41,6 +42,9 @@ data DrawnEntry {
   awaited: DrawnSignal,
 }
 
+// A channel that the card should have. A talk-around's name is none of the drawn ones.
+data Expected { number: Int, name: Text, drawn: DrawnEntry }
+
 data DrawnRadio {
   starts_at_2: Bool,
   ends_at_5: Bool,
@@ -55,6 +59,11 @@ data DrawnRadio {
 fn Frequency.megahertz(self) -> Megahertz { Megahertz.units(@hertz) }
 
 fn DrawnEntry.is_good(self) -> Bool { @receive != :in_no_band and @transmit != :in_no_band }
+
+fn DrawnEntry.talk_around(self) -> DrawnEntry? {
+  if @transmit == @receive { return none }
+  DrawnEntry { ..self, transmit: @receive, sent: @awaited }
+}
 
 fn DrawnEntry.entry(self) -> Entry {
   row = Row {
@@ -103,8 +112,8 @@ fn DrawnRadio.reason(self, number: Int, drawn: DrawnEntry) -> radios.Reason? {
   :needs_cross_mode(drawn.sent.signal, drawn.awaited.signal)
 }
 
-fn DrawnRadio.cut(self, name: DrawnName) -> Text {
-  name.text.char_list().first_items(@longest_name).map(char => "{char}").join("")
+fn DrawnRadio.cut(self, name: Str) -> Text {
+  name.char_list().first_items(@longest_name).map(char => "{char}").join("")
 }
 
 fn expected_numbers(drawn: [DrawnEntry]) -> List<Int> {
@@ -118,17 +127,25 @@ fn expected_numbers(drawn: [DrawnEntry]) -> List<Int> {
   numbers
 }
 
-// Returns the entries that get onto the card, with their numbers, in number order.
-fn expected_card(drawn: [DrawnEntry]) -> List<(Int, DrawnEntry)> {
-  numbers = expected_numbers(drawn)
-  var card = List<(Int, DrawnEntry)>()
-  for number in 0..=(numbers.max() else 0) {
-    if numbers.find(number) is some(holder) and drawn[holder].is_good() {
-      card.push((number, drawn[holder]))
-    }
-  }
+// Returns the entry that's on the card under this number, if any.
+fn accepted_at(number: Int, drawn: [DrawnEntry]) -> DrawnEntry? {
+  holder = drawn[try expected_numbers(drawn).find(number)]
+  if holder.is_good() { holder } else { none }
+}
 
-  card
+// Goes through the numbers in order, and asks what belongs on each.
+fn expected_card(drawn: [DrawnEntry], distance: SmallDistance?) -> List<Expected> {
+  numbers = expected_numbers(drawn)
+  highest = (numbers.max() else 0) + (distance else 0)
+  List.filled_by(highest + 1, number => number).filter_map(number => {
+    if numbers.has(number) {
+      holder = try accepted_at(number, drawn)
+      return Expected { number, name: holder.name.text, drawn: holder }
+    }
+
+    repeater = try accepted_at(number - try distance, drawn)
+    Expected { number, name: "TA " + repeater.name.text, drawn: try repeater.talk_around() }
+  })
 }
 
 fn rows_of(file: Str) -> List<List<Text>> {
@@ -137,13 +154,16 @@ fn rows_of(file: Str) -> List<List<Text>> {
   rows
 }
 
-test "every entry is on the card under its number, or is refused" (drawn: List<DrawnEntry>) {
+test "every entry is on the card under its number, or is refused" (
+  drawn: List<DrawnEntry>,
+  distance: SmallDistance?,
+) {
   entries = drawn.map(each => each.entry())
-  card = card_of(entries)
+  card = card_of(entries, distance)
   expect card.channels.map(each => (Int(each.number), each.channel.name, each.channel.settings()))
-    == expected_card(drawn).map(((number, each)) => {
-      channel = channels.validate(each.entry().row, BandPlan.united_states())
-      (number, channel.name, channel.settings())
+    == expected_card(drawn, distance).map(each => {
+      channel = channels.validate(each.drawn.entry().row, BandPlan.united_states())
+      (each.number, each.name, channel.settings())
     })
 
   var refusals = List<cards.Refusal>()
@@ -163,29 +183,52 @@ test "every entry is on the card under its number, or is refused" (drawn: List<D
   expect card.refusals == refusals
 }
 
+test "a talk-around whose number is an entry's is listed as missing" (
+  drawn: List<DrawnEntry>,
+  distance: SmallDistance,
+) {
+  card = card_of(drawn.map(each => each.entry()), distance)
+  expect card.missing_talk_arounds == expected_card(drawn, none).filter_map(each => {
+    _ = try each.drawn.talk_around()
+    wanted = each.number + distance
+    holder = try expected_numbers(drawn).find(wanted)
+    MissingTalkAround {
+      number: each.number,
+      name: each.name,
+      reason: :number_taken(wanted, holder),
+    }
+  })
+}
+
 test "a radio gets what it can hold, and is told the rest" (
   drawn: List<DrawnEntry>,
+  distance: SmallDistance?,
   radio: DrawnRadio,
 ) {
-  exported = chirp.for_radio(card_of(drawn.map(each => each.entry())), radio.real())
-  expect exported.left_out == expected_card(drawn).filter_map(((number, each)) => {
-    LeftOut { number, name: each.name.text, reason: try radio.reason(number, each) }
+  exported = chirp.for_radio(card_of(drawn.map(each => each.entry()), distance), radio.real())
+  card = expected_card(drawn, distance)
+  expect exported.left_out == card.filter_map(each => {
+    LeftOut {
+      number: each.number,
+      name: each.name,
+      reason: try radio.reason(each.number, each.drawn),
+    }
   })
 
   // Apart from its name, each line is what to_csv writes for that channel alone.
-  loaded = expected_card(drawn).filter(((number, each)) => radio.reason(number, each) is none)
-  expect rows_of(exported.file) == loaded.flat_map(((number, each)) => {
-    row = Row { ..each.entry().row, name: radio.cut(each.name) }
-    rows_of(chirp.to_csv([channels.validate(row, BandPlan.united_states())], u32(number)))
+  loaded = card.filter(each => radio.reason(each.number, each.drawn) is none)
+  expect rows_of(exported.file) == loaded.flat_map(each => {
+    row = Row { ..each.drawn.entry().row, name: radio.cut(each.name) }
+    rows_of(chirp.to_csv([channels.validate(row, BandPlan.united_states())], u32(each.number)))
   })
 
   var clashes = List<NameClash>()
-  for (number, each) in loaded {
+  for each in loaded {
     name = radio.cut(each.name)
-    alike = loaded.filter(((_, other)) => radio.cut(other.name) == name)
-    differ = alike.any(((_, other)) => other.name != each.name)
-    if radio.longest_name > 0 and differ and alike[0].0 == number {
-      clashes.push(NameClash { name, numbers: alike.map(pair => pair.0) })
+    alike = loaded.filter(other => radio.cut(other.name) == name)
+    differ = alike.any(other => other.name != each.name)
+    if radio.longest_name > 0 and differ and alike[0].number == each.number {
+      clashes.push(NameClash { name, numbers: alike.map(other => other.number) })
     }
   }
 

@@ -1,5 +1,5 @@
 // Takes cards of 200,000 entries, numbered in several orders, through the built package to a
-// radio's file, and reads each file back.
+// radio's file, and reads each file back. Each order is tried with talk-arounds too.
 import channels { BandPlan, Megahertz, Row }
 import csv
 import channels/cards { Entry, Number }
@@ -75,6 +75,53 @@ fn check(order: Order, radio: Radio) {
   }
 }
 
+// Every entry is a repeater. In most orders, half of the talk-arounds' numbers are entries' own.
+fn check_talk_arounds(order: Order, radio: Radio) {
+  entries = List.filled_by(entry_count, index => Entry {
+    row: Row {
+      name: cut_name(index),
+      output: output_of(index),
+      shift: :offset(-12),
+      tone_mode: :off,
+    },
+    number: order.numbers_at(index).0,
+  })
+
+  start = Clock.monotonic()
+  card = cards.validate(entries, BandPlan.united_states(), talk_around_distance: half)
+  exported = chirp.for_radio(card, radio)
+  elapsed = Clock.monotonic() - start
+  if elapsed > time_limit {
+    fail Mismatch { order, what: "with talk-arounds it took {elapsed}" }
+  }
+
+  held = if order is :all_the_same { 1 } else { entry_count }
+  var expected = Map<Int, Text>()
+  for index in 0..held {
+    expected[order.numbers_at(index).1] = "{cut_name(index)},{output_of(index)},-"
+  }
+
+  for index in 0..held {
+    name = "TA {cut_name(index).first_chars(3)}"
+    _ = expected.get_or_insert(order.numbers_at(index).1 + half, "{name},{output_of(index)},")
+  }
+
+  if card.missing_talk_arounds.size != 2 * held - expected.size {
+    fail Mismatch { order, what: "the missing talk-arounds" }
+  }
+
+  var line = csv.named_reader(exported.file, ',')
+  for each in expected.entry_list().sorted_by(entry => entry.key) {
+    if not line.next() or line.row.first_items(4).join(",") != "{each.key},{each.value}" {
+      fail Mismatch { order, what: "channel {each.key}, with talk-arounds" }
+    }
+  }
+
+  if line.next() {
+    fail Mismatch { order, what: "a line after the last talk-around" }
+  }
+}
+
 fn main() {
   radio = Radio.new(Description {
     first_memory: 0,
@@ -86,5 +133,8 @@ fn main() {
     longest_name: 6,
   })
 
-  for order in Order.all { check(order, radio) }
+  for order in Order.all {
+    check(order, radio)
+    check_talk_arounds(order, radio)
+  }
 }

@@ -9,7 +9,7 @@ must not panic
 must terminate
 
 import ./channels { BandPlan, Channel, Row, first_fault, is_channel_for, is_resolvable, is_true_of }
-import ./talk_arounds
+import ./talk_arounds { adds_talk_arounds, is_repeater, lists_missing }
 
 part proofs/cards
 
@@ -41,30 +41,43 @@ pub type MissingTalkAround = talk_arounds.Missing
 pub type TalkAroundReason = talk_arounds.Reason
 
 // The channels and the missing talk-arounds are in number order, and the refusals in entry order.
-// `source` exists only in proofs. Whatever makes or changes a Card, even in this module, has to
-// show entries and a plan that give exactly these.
+// `source` exists only in proofs, as does `own`, which is the channels without the talk-arounds.
+// Whatever makes or changes a Card, even in this module, has to show entries, a plan and any
+// distance that give exactly these.
 pub type Card {
   pub readonly channels: List<NumberedChannel>,
   pub readonly refusals: List<Refusal>,
   pub readonly missing_talk_arounds: List<MissingTalkAround>,
   source: ProofOnly<Source>,
+  own: ProofOnly<List<NumberedChannel>>,
 }
-  claim has_rising_numbers(@channels)
+  claim has_rising_numbers(@channels) and has_rising_numbers(@own)
   claim is_numbering(@source.numbers, @source.entries)
-  claim lists_accepted(@channels, @source, @source.entries.size)
+  claim lists_accepted(@own, @source, @source.entries.size)
   claim lists_refused(@refusals, @source, @source.entries.size)
-  claim @channels.size + @refusals.size == @source.entries.size
+  claim @own.size + @refusals.size == @source.entries.size
+  claim if @source.distance is none {
+    identical(@channels, @own) and @missing_talk_arounds.size == 0
+  }
+
+  claim if @source.distance is some(distance) {
+    adds_talk_arounds(@channels, @own, distance, @source.numbers)
+      and lists_missing(@missing_talk_arounds, @own, distance, @source.numbers)
+      and @channels.size + @missing_talk_arounds.size
+        == @own.size + @own.count(each => is_repeater(each))
+  }
 
 // `numbers` has one for each entry.
-data Source { entries: List<Entry>, plan: BandPlan, numbers: List<Number> }
+data Source { entries: List<Entry>, plan: BandPlan, distance: Distance?, numbers: List<Number> }
 
 // Validates and numbers the entries. One that's refused still holds its number, which stays empty.
 // Given a distance, each repeater also gets a talk-around, that far above its own number.
 pub fn validate(entries: [Entry], plan: BandPlan, talk_around_distance: Distance? = none) -> Card {
   claim result.source.entries == entries and identical(result.source.plan, plan)
+  claim result.source.distance == talk_around_distance
 
   numbers = numbers_for(entries)
-  spec source = Source { entries, plan, numbers }
+  spec source = Source { entries, plan, distance: talk_around_distance, numbers }
   var holders = Map<Number, Size>(), issued = List<NumberedChannel>(), refusals = List<Refusal>()
   for index, entry in entries {
     // Each number so far has its first entry as its holder, so no second channel can get it.
@@ -91,13 +104,35 @@ pub fn validate(entries: [Entry], plan: BandPlan, talk_around_distance: Distance
     }
   }
 
-  issued.sort_by_int(each => each.number)
+  sort_by_number(edit issued)
+  spec own = issued
   var missing_talk_arounds = List<MissingTalkAround>()
   if talk_around_distance is some(distance) {
-    missing_talk_arounds = talk_arounds.add_to(edit issued, distance, holders, plan)
+    missing_talk_arounds =
+      talk_arounds.add_to(edit issued, distance, holders, plan, proof_only(numbers))
   }
 
-  Card { channels: issued, refusals, missing_talk_arounds, source: proof_only(source) }
+  Card {
+    channels: issued,
+    refusals,
+    missing_talk_arounds,
+    source: proof_only(source),
+    own: proof_only(own),
+  }
+}
+
+internal fn sort_by_number(edit listed: List<NumberedChannel>) {
+  proved require listed.all_distinct(each => each.number)
+  claim has_rising_numbers(listed) and listed.size == (old listed).size
+  claim every each in listed {
+    any other in old listed { identical(each, other) }
+  }
+
+  claim every other in old listed {
+    any each in listed { identical(each, other) }
+  }
+
+  listed.sort_by_int(each => each.number)
 }
 
 // Returns each entry's number. It never looks at a row, so mending one can't move another.
@@ -195,8 +230,13 @@ spec fn is_true_refusal(refusal: Refusal, source: Source) -> Bool {
     }
 }
 
+pub spec fn are_holders_of(holders: Map<Number, Size>, numbers: [Number]) -> Bool {
+  (every number, at in holders { is_holder(at, number, numbers) })
+    and every number in numbers { holders.has(number) }
+}
+
 // It's the first entry with that number, whether or not its row is good.
-spec fn is_holder(index: Int, number: Int, numbers: [Number]) -> Bool {
+pub spec fn is_holder(index: Int, number: Int, numbers: [Number]) -> Bool {
   0 <= index < numbers.size
     and numbers[index] == number
     and every i in 0..index { numbers[i] != number }

@@ -1,6 +1,6 @@
 // Makes the channels on which members talk to each other directly, when a repeater is off the air.
 
-import ./cards { Number, NumberedChannel }
+import ./cards { Number, NumberedChannel, are_holders_of, has_rising_numbers, is_holder }
 import ./channels { BandPlan, Channel, Megahertz, Row }
 
 // How far a talk-around's number is above its repeater's.
@@ -23,14 +23,31 @@ pub data Missing { number: Number, name: Text, reason: Reason }
 
 // Adds the repeaters' talk-arounds to a list that's in number order, and returns those that can't
 // have their numbers. `holders` has the index of the entry that holds each number.
-pub fn add_to(
+internal fn add_to(
   edit listed: List<NumberedChannel>,
   distance: Distance,
   holders: Map<Number, Size>,
   plan: BandPlan,
+  numbers: ProofOnly<List<Number>>,
 ) -> List<Missing> {
+  proved require has_rising_numbers(listed), are_holders_of(holders, numbers)
+  proved require every each in listed {
+    numbers.has(each.number) and plan.bands.has(each.channel.settings().band)
+  }
+
+  claim has_rising_numbers(listed)
+  claim adds_talk_arounds(listed, old listed, distance, numbers)
+  claim lists_missing(result, old listed, distance, numbers)
+  claim listed.size + result.size
+    == (old listed).size + (old listed).count(each => is_repeater(each))
+
   var added = List<NumberedChannel>(), missing = List<Missing>()
-  for each in listed {
+  for at, each in listed {
+    invariant are_talk_arounds_for(added, listed[..at], distance, numbers)
+    invariant has_rising_numbers(added)
+    invariant lists_missing(missing, listed[..at], distance, numbers)
+    invariant added.size + missing.size == listed[..at].count(each => is_repeater(each))
+
     settings = each.channel.settings()
     if settings.transmit_hz == settings.receive_hz { continue }
 
@@ -42,8 +59,19 @@ pub fn add_to(
     added.push(NumberedChannel { number, channel: channel_for(each.channel, plan) })
   }
 
+  spec own = listed
+  spec extra = added
   listed.append(added)
-  listed.sort_by_int(each => each.number)
+
+  // A talk-around's number is no entry's, so the two lists share none.
+  prove every a in own {
+    every b in extra { a.number != b.number }
+  }
+
+  prove listed.all_distinct(each => each.number)
+  spec joined = listed
+  prove adds_talk_arounds(joined, own, distance, numbers)
+  cards.sort_by_number(edit listed)
   missing
 }
 
@@ -73,6 +101,86 @@ fn channel_for(repeater: Channel, plan: BandPlan) -> Channel {
 }
 
 // The claims are written in terms of these definitions, which are never compiled.
+
+// The list has the entries' own channels, unchanged, their talk-arounds, and nothing else.
+pub spec fn adds_talk_arounds(
+  listed: [NumberedChannel],
+  own: [NumberedChannel],
+  distance: Int,
+  numbers: [Number],
+) -> Bool {
+  (every each in listed {
+    any other in own {
+      identical(each, other) or is_placed_for(each, other, distance, numbers)
+    }
+  })
+    and (every other in own {
+      any each in listed { identical(each, other) }
+    })
+    and every other in own {
+      if is_repeater(other) and is_free(other.number + distance, numbers) {
+        any each in listed { is_placed_for(each, other, distance, numbers) }
+      }
+    }
+}
+
+spec fn are_talk_arounds_for(
+  added: [NumberedChannel],
+  own: [NumberedChannel],
+  distance: Int,
+  numbers: [Number],
+) -> Bool {
+  (every each in added {
+    any other in own { is_placed_for(each, other, distance, numbers) }
+  })
+    and every other in own {
+      if is_repeater(other) and is_free(other.number + distance, numbers) {
+        any each in added { is_placed_for(each, other, distance, numbers) }
+      }
+    }
+}
+
+// There's one item for each of the other repeaters, in order, with a true reason.
+pub spec fn lists_missing(
+  missing: [Missing],
+  own: [NumberedChannel],
+  distance: Int,
+  numbers: [Number],
+) -> Bool {
+  others = own.filter(each => is_repeater(each) and not is_free(each.number + distance, numbers))
+  missing.size == others.size and every i, other in others {
+    missing[i].number == other.number
+      and missing[i].name == other.channel.name
+      and is_true_of(missing[i].reason, other.number + distance, numbers)
+  }
+}
+
+spec fn is_true_of(reason: Reason, wanted: Int, numbers: [Number]) -> Bool {
+  match reason {
+    :number_taken(number, holder) => number == wanted and is_holder(holder, wanted, numbers)
+    :number_too_large => wanted > Int.max_value()
+  }
+}
+
+pub spec fn is_repeater(each: NumberedChannel) -> Bool {
+  each.channel.settings().transmit_hz != each.channel.settings().receive_hz
+}
+
+spec fn is_free(number: Int, numbers: [Number]) -> Bool {
+  number <= Int.max_value() and every held in numbers { held != number }
+}
+
+spec fn is_placed_for(
+  each: NumberedChannel,
+  repeater: NumberedChannel,
+  distance: Int,
+  numbers: [Number],
+) -> Bool {
+  is_repeater(repeater)
+    and each.number == repeater.number + distance
+    and is_free(each.number, numbers)
+    and is_talk_around_of(each.channel, repeater.channel)
+}
 
 spec fn is_talk_around_of(channel: Channel, repeater: Channel) -> Bool {
   settings = channel.settings()

@@ -103,7 +103,6 @@ pub fn Radio.obstacle(self, number: Int, settings: Settings) -> Reason?
 pub fn Radio.shown_name(self, name: Str) -> Text
 pub fn Signal.is_standard(self) -> Bool
 pub fn ToneMode.signals(self) -> (Signal, Signal)
-pub fn add_to(edit listed: List<NumberedChannel>, distance: Distance, holders: Map<Number, Size>, plan: BandPlan) -> List<Missing>
 pub fn clashes_among(loaded: [NumberedChannel], radio: Radio) -> List<NameClash>
 pub fn for_radio(card: Card, radio: Radio) -> Export
 pub fn to_csv(channels: [Channel], first_number: u32 = 1) -> Text

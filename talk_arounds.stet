@@ -170,7 +170,7 @@ spec fn is_free(number: Int, numbers: [Number]) -> Bool {
   number <= Int.max_value() and every held in numbers { held != number }
 }
 
-spec fn is_placed_for(
+pub spec fn is_placed_for(
   each: NumberedChannel,
   repeater: NumberedChannel,
   distance: Int,
@@ -185,6 +185,7 @@ spec fn is_placed_for(
 spec fn is_talk_around_of(channel: Channel, repeater: Channel) -> Bool {
   settings = channel.settings()
   channel.name.bytes == "TA ".bytes + repeater.name.bytes
+    and settings.band == repeater.settings().band
     and settings.receive_hz == repeater.settings().receive_hz
     and settings.transmit_hz == repeater.settings().receive_hz
     and settings.receive_signal == repeater.settings().receive_signal

@@ -85,6 +85,7 @@ pub fn validate(entries: [Entry], plan: BandPlan, talk_around_distance: Distance
       and (every i in 0..index { holders.has(numbers[i]) })
       and every each in issued { holders.has(each.number) }
 
+    // So the sort will leave the numbers strictly rising.
     invariant issued.all_distinct(each => each.number)
     invariant lists_accepted(issued, source, index) and lists_refused(refusals, source, index)
     invariant issued.size + refusals.size == index

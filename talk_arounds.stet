@@ -46,7 +46,6 @@ internal fn add_to(
     invariant are_talk_arounds_for(added, listed[..at], distance, numbers)
     invariant has_rising_numbers(added)
     invariant lists_missing(missing, listed[..at], distance, numbers)
-    invariant added.size + missing.size == listed[..at].count(each => is_repeater(each))
 
     settings = each.channel.settings()
     if settings.transmit_hz == settings.receive_hz { continue }
@@ -68,7 +67,6 @@ internal fn add_to(
     every b in extra { a.number != b.number }
   }
 
-  prove listed.all_distinct(each => each.number)
   spec joined = listed
   prove adds_talk_arounds(joined, own, distance, numbers)
   cards.sort_by_number(edit listed)

@@ -1,6 +1,7 @@
 #!/bin/sh
-# A program that says `must not panic` can use the package and be released. The package's own proofs
-# don't show that, since a caller's release proves it again, so this adds it to a separate project.
+# A program that says `must not panic` can use the whole package and be released. The package's own
+# proofs don't show that, since a caller's release proves it again, so this adds the package to a
+# separate project.
 set -eu
 
 package=$PWD
@@ -50,6 +51,77 @@ counter ', talk_around_distance: 100' | careful distance
 example 1 | careful readme_rows
 example 2 | careful readme_card
 example 2 | sed 's/united_states()/&, talk_around_distance: 100/' | careful readme_distance
+
+# Its inputs come from its arguments, so the proof can't rest on their values.
+careful every_call <<'END'
+import club/channels { Band, BandPlan, Megahertz, Row, Tone }
+import club/channels/cards { Distance, Entry, Number }
+import club/channels/chirp
+import club/channels/radios { Description, NameLength, Radio, Range }
+
+fn main() {
+  [word] = Env.args() else return
+  text = "{word}"
+  n = text.to_int() else return
+  output = Megahertz.read(text) else return
+  tone = Tone.read(text) else return
+  row = Row { name: text, output, shift: :offset(output), tone_mode: :cross(:tone(tone), :code(n)) }
+  (sent, _) = row.tone_mode.signals()
+  Console.print("{sent} {sent.is_standard()}")
+
+  plan = BandPlan.new([Band { low: 1, high: output, standard_offset: output }]) catch error {
+    Console.print("{error}")
+    BandPlan.united_states()
+  }
+
+  if plan.band_containing(n) is some(band) { Console.print("{band} {band.contains(n)}") }
+  outcome = channels.validate_all([row], plan)
+  for refusal in outcome.refusals { Console.print("{refusal.reason}") }
+  Stdout.write(chirp.to_csv(outcome.channels, first_number: u32.wrap(n)))
+
+  radio = Radio.new(Description {
+    first_memory: 0,
+    last_memory: n,
+    ranges: [Range { low: 1, high: output }],
+    steps_hz: [n],
+    lacking_tones: [tone],
+    has_dcs: n > 1,
+    has_cross_modes: n > 2,
+    longest_name: NameLength.of(n) else return,
+  }) catch error {
+    Console.print("{error}")
+    return
+  }
+
+  card = cards.validate([Entry { row, number: Number.of(n) }], plan, Distance.of(n))
+  for refusal in card.refusals { Console.print("{refusal.reason}") }
+  for missing in card.missing_talk_arounds { Console.print("{missing.reason}") }
+  exported = chirp.for_radio(card, radio)
+  for left in exported.left_out { Console.print("{left.reason}") }
+  for clash in exported.name_clashes { Console.print("{clash.name} {clash.numbers}") }
+  Stdout.write(exported.file)
+
+  channel = channels.validate(row, plan) catch _ { return }
+  Console.print(radio.shown_name(channel.name))
+  if radio.obstacle(n, channel.settings()) is some(reason) { Console.print("{reason}") }
+}
+END
+
+# A call that's added to the package has to be added to that program. Callers can reach a pub
+# module's functions, and the methods of a type from any module.
+: > report
+for module in "$package"/*.stet; do
+  if grep -q '^pub module' "$module"; then prefix=$(basename "$module" .stet); else prefix=; fi
+  for name in $(sed -n 's/^pub fn \([A-Za-z0-9_.]*\).*/\1/p' "$module"); do
+    case $name in
+      *.new) call=$name ;;
+      *.*) call=.${name#*.} ;;
+      *) if [ -n "$prefix" ]; then call=$prefix.$name; else continue; fi ;;
+    esac
+
+    grep -qF "$call(" src/every_call/main.stet || fail "every_call doesn't use $call"
+  done
+done
 
 head -n 1 "$package/package.stet" > package.stet
 stet add "$package" club/channels > report 2>&1 || fail "the package wasn't added"

@@ -14,6 +14,7 @@
 8. A channel on the club's card has the same number in every radio's file, and mending a row never moves another.
 9. The file for my radio has only channels that it can hold, with no frequency rounded and no tone dropped to fit.
 10. Two members on a talk-around hear each other, since it sends the signal that it waits for.
+11. A program that promises never to panic can use the whole package and be released.
 
 ## Other rules that a user would notice
 - A row with several faults gets the first of these: its output, its transmit frequency, the tone it sends, the tone it waits for.

@@ -109,8 +109,7 @@ pub fn validate(entries: [Entry], plan: BandPlan, talk_around_distance: Distance
   spec own = issued
   var missing_talk_arounds = List<MissingTalkAround>()
   if talk_around_distance is some(distance) {
-    missing_talk_arounds =
-      talk_arounds.add_to(edit issued, distance, holders, plan, proof_only(numbers))
+    missing_talk_arounds = talk_arounds.add_to(edit issued, distance, holders, proof_only(numbers))
   }
 
   Card {

@@ -27,13 +27,10 @@ internal fn add_to(
   edit listed: List<NumberedChannel>,
   distance: Distance,
   holders: Map<Number, Size>,
-  plan: BandPlan,
   numbers: ProofOnly<List<Number>>,
 ) -> List<Missing> {
   proved require has_rising_numbers(listed), are_holders_of(holders, numbers)
-  proved require every each in listed {
-    numbers.has(each.number) and plan.bands.has(each.channel.settings().band)
-  }
+  proved require every each in listed { numbers.has(each.number) }
 
   claim has_rising_numbers(listed)
   claim adds_talk_arounds(listed, old listed, distance, numbers)
@@ -55,7 +52,7 @@ internal fn add_to(
       continue
     }
 
-    added.push(NumberedChannel { number, channel: channel_for(each.channel, plan) })
+    added.push(NumberedChannel { number, channel: channel_for(each.channel) })
   }
 
   spec own = listed
@@ -81,10 +78,9 @@ fn number_for(repeater: Number, distance: Distance, holders: Map<Number, Size>) 
   number
 }
 
-// A talk-around goes through the validator like any row. It has only a frequency and a signal that
-// passed there already, so it's never refused.
-fn channel_for(repeater: Channel, plan: BandPlan) -> Channel {
-  proved require plan.bands.has(repeater.settings().band)
+// A talk-around goes through the validator like any row. It has only a band, a frequency and a
+// signal that passed there already, so it's never refused.
+fn channel_for(repeater: Channel) -> Channel {
   claim is_talk_around_of(result, repeater)
 
   settings = repeater.settings()
@@ -95,7 +91,9 @@ fn channel_for(repeater: Channel, plan: BandPlan) -> Channel {
     tone_mode: :cross(settings.receive_signal, settings.receive_signal),
   }
 
-  channels.validate(row, plan) catch _ { panic("a repeater's output and signal are valid") }
+  channels.validate(row, BandPlan.new([settings.band])) catch _ {
+    panic("a repeater's band, output and signal are valid")
+  }
 }
 
 // The claims are written in terms of these definitions, which are never compiled.

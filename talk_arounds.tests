@@ -1,8 +1,8 @@
 import ./channels { Settings, Shift, Signal, ToneMode }
 
 fn talk_around(name: Str, shift: Shift, tone_mode: ToneMode) -> Channel {
-  plan = BandPlan.united_states()
-  channel_for(channels.validate(Row { name, output: 146.94, shift, tone_mode }, plan), plan)
+  row = Row { name, output: 146.94, shift, tone_mode }
+  channel_for(channels.validate(row, BandPlan.united_states()))
 }
 
 fn signals(tone_mode: ToneMode) -> (Signal, Signal) {

@@ -1,9 +1,16 @@
 // Follows a club's card to the files for its members' radios.
+import csv
 import channels/radios { Description, Radio }
 import ../chirp { Export, LeftOut, NameClash }
 import ../club { card_of, club_entries, entry, five_entries, handheld, old_mobile }
 
 fn lines(exported: Export) -> List<Text> { exported.file.lines()[1..].map(line => Text(line)) }
+
+fn names(exported: Export) -> List<Text> {
+  var reader = csv.named_reader(exported.file, ','), found = List<Text>()
+  while reader.next() { found.push(reader.row[1]) }
+  found
+}
 
 fn reasons(exported: Export) -> List<Text> {
   exported.left_out.map(left => "{left.number}: {left.reason}")
@@ -91,7 +98,7 @@ test "a name is cut before it's quoted, and never inside a code point" {
   expect cut == [`1,"Tom, ""e"`, "2,📻📻📻📻📻📻📻", "3,Zu\u{308}rich"]
 }
 
-test "names that were the same already aren't reported, and nor is one that's left out" {
+test "names that were the same already are reported, but not one that's left out" {
   card = card_of([
     entry("Lakeside East"),
     entry("Net"),
@@ -102,7 +109,8 @@ test "names that were the same already aren't reported, and nor is one that's le
 
   exported = chirp.for_radio(card, Radio.new(handheld))
   expect lines(exported).map(line => Text(line.cut(',').0)) == ["1", "2", "3", "4"]
-  expect exported.name_clashes == [NameClash { name: "Lakesid", numbers: [1, 4] }]
+  expect exported.name_clashes
+    == [NameClash { name: "Lakesid", numbers: [1, 4] }, NameClash { name: "Net", numbers: [2, 3] }]
 }
 
 test "a clash has every channel that shows the name, and clashes go by their lowest numbers" {
@@ -121,7 +129,67 @@ test "a clash has every channel that shows the name, and clashes go by their low
   expect chirp.for_radio(card, Radio.new(handheld)).name_clashes == [
     NameClash { name: "Weather", numbers: [2, 5, 9] },
     NameClash { name: "Airport", numbers: [3, 4] },
+    NameClash { name: "Repeate", numbers: [6, 7, 8] },
   ]
+}
+
+test "names that differ only in capitals or in spaces at the end look alike" {
+  card = card_of(["Summit", "Summit 2", "Net", "NET", "Net 2"].map(name => entry(name)))
+  exported = chirp.for_radio(card, Radio.new(handheld))
+  expect names(exported) == ["Summit", "Summit ", "Net", "NET", "Net 2"]
+  expect exported.name_clashes
+    == [NameClash { name: "Summit", numbers: [1, 2] }, NameClash { name: "Net", numbers: [3, 4] }]
+
+  short = Radio.new(Description { ..handheld, longest_name: 4 })
+  expect chirp.for_radio(card, short).name_clashes
+    == [NameClash { name: "Summ", numbers: [1, 2] }, NameClash { name: "Net", numbers: [3, 4, 5] }]
+
+  nameless = Radio.new(Description { ..handheld, longest_name: 0 })
+  expect chirp.for_radio(card, nameless).name_clashes.is_empty()
+}
+
+test "channels with the very same name look alike, even if one is the card's own talk-around" {
+  entries = [
+    entry("Dam", 145.23, :minus, :tone(88.5)),
+    entry("TA Dam", 145.23, :simplex, :tone(88.5)),
+    entry("Hilltop", 146.94, :minus),
+    entry("Hilltop", 444.1, :plus),
+  ]
+
+  card = card_of(entries, 100)
+  expect chirp.for_radio(card, Radio.new(handheld)).name_clashes == [
+    NameClash { name: "TA Dam", numbers: [2, 101] },
+    NameClash { name: "Hilltop", numbers: [3, 4] },
+    NameClash { name: "TA Hill", numbers: [103, 104] },
+  ]
+
+  two_meters = Radio.new(Description { ..handheld, ranges: [handheld.ranges[0]] })
+  exported = chirp.for_radio(card, two_meters)
+  expect exported.left_out.map(left => left.number) == [4, 104]
+  expect exported.name_clashes == [NameClash { name: "TA Dam", numbers: [2, 101] }]
+}
+
+test "a clash has its lowest number's name as the file has it, and no other likeness counts" {
+  card = card_of([
+    entry("Summit", number: 9),
+    entry("summit 2", number: 4),
+    entry("Zürich", number: 5),
+    entry("ZÜRICH", number: 6),
+    entry(" Net", number: 7),
+    entry("Net", number: 8),
+    entry("", number: 10),
+    entry("", number: 11),
+  ])
+
+  exported = chirp.for_radio(card, Radio.new(handheld))
+  expect names(exported) == ["summit ", "Zürich", "ZÜRICH", " Net", "Net", "Summit", "", ""]
+  expect exported.name_clashes == [NameClash { name: "summit ", numbers: [4, 9] }]
+}
+
+test "a name of spaces isn't an empty one, and other blanks aren't spaces" {
+  given = ["", "  ", " ", "       far", "Net", "Net\t", "Net\n", "Net\u{a0}"]
+  exported = chirp.for_radio(card_of(given.map(name => entry(name))), Radio.new(handheld))
+  expect exported.name_clashes == [NameClash { name: "  ", numbers: [2, 3, 4] }]
 }
 
 test "talk-arounds are exported among the other channels, and their cut names can clash" {

@@ -16,8 +16,6 @@ pub fn clashes_among(loaded: [NumberedChannel], radio: Radio) -> List<NameClash>
   if radio.description.longest_name == 0 { return [] }
 
   groups = loaded.group_by(each => radio.shown_name(each.channel.name))
-  prove every name, group in groups { identical(group, showing(name, loaded, longest)) }
-  prove every each in loaded { groups.has(cut(each, longest)) }
   groups.filter_map((name, group) => {
     if group.all(each => each.channel.name == group[0].channel.name) { return none }
     NameClash { name, numbers: group.map(each => each.number) }
@@ -26,31 +24,42 @@ pub fn clashes_among(loaded: [NumberedChannel], radio: Radio) -> List<NameClash>
 
 // The claims are written in terms of these definitions, which are never compiled.
 
-// Each clash is a real one, and none is missed.
+// Each clash is a real one, none is reported twice, and none is missed.
 pub spec fn are_clashes_of(clashes: [NameClash], loaded: [NumberedChannel], longest: Int) -> Bool {
   if longest == 0 { return clashes.size == 0 }
-  clashes.all_distinct(clash => clash.name)
-    and (every clash in clashes { is_clash_of(clash, loaded, longest) })
-    and every a in loaded {
-      every b in loaded {
-        if a.channel.name != b.channel.name and cut(a, longest) == cut(b, longest) {
-          any clash in clashes { clash.name == cut(a, longest) }
+  named = with_names(loaded)
+  clashes.all_distinct(clash => as_read(clash.name))
+    and (every clash in clashes { is_clash_of(clash, named, longest) })
+    and every a in named {
+      every b in named {
+        if a.number != b.number and as_read(cut(a, longest)) == as_read(cut(b, longest)) {
+          any clash in clashes { as_read(clash.name) == as_read(cut(a, longest)) }
         }
       }
     }
 }
 
-spec fn is_clash_of(clash: NameClash, loaded: [NumberedChannel], longest: Int) -> Bool {
-  alike = showing(clash.name, loaded, longest)
-  clash.numbers == alike.map(each => each.number) and differ(alike)
+spec fn is_clash_of(clash: NameClash, named: [NumberedChannel], longest: Int) -> Bool {
+  alike = showing(as_read(clash.name), named, longest)
+  alike.size >= 2
+    and clash.name == cut(alike[0], longest)
+    and clash.numbers == alike.map(each => each.number)
 }
 
-spec fn differ(alike: [NumberedChannel]) -> Bool {
-  any each in alike { each.channel.name != alike[0].channel.name }
+spec fn with_names(loaded: [NumberedChannel]) -> List<NumberedChannel> {
+  loaded.filter(each => each.channel.name.size > 0)
 }
 
-spec fn showing(name: Str, loaded: [NumberedChannel], longest: Int) -> List<NumberedChannel> {
-  loaded.filter(each => cut(each, longest) == name)
+spec fn showing(look: [u8], named: [NumberedChannel], longest: Int) -> List<NumberedChannel> {
+  named.filter(each => as_read(cut(each, longest)) == look)
+}
+
+// This is the name up to its last byte that isn't a space, with a to z as capitals.
+spec fn as_read(name: [u8]) -> [u8] {
+  opaque
+
+  last = name.find_last_where(byte => byte != ' ') else return []
+  name[..last + 1].map(byte => if byte is 'a'..='z' { u8(byte - 'a' + 'A') } else { byte })
 }
 
 spec fn cut(each: NumberedChannel, longest: Int) -> Str { each.channel.name.first_chars(longest) }

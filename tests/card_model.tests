@@ -15,7 +15,13 @@ table DrawnName | text: Str {
   short         | "Zü"
   north         | "Zü N"
   south         | "Zü S"
+  accented      | "ZÜ"
   other         | "Net"
+  capitals      | "NET"
+  spaced        | "net  2"
+  indented      | " Net"
+  blank         | "  "
+  hand_typed    | "ta Net"
 }
 
 table Frequency | hertz: Int {
@@ -114,6 +120,13 @@ fn DrawnRadio.reason(self, number: Int, drawn: DrawnEntry) -> radios.Reason? {
 
 fn DrawnRadio.cut(self, name: Str) -> Text {
   name.char_list().first_items(@longest_name).map(char => "{char}").join("")
+}
+
+// Drops the spaces at the end of a cut name, and reads a to z as capitals.
+fn as_read(name: Str) -> List<Int> {
+  var codes = name.char_list().map(char => Int(char) - if char is 'a'..='z' { 32 } else { 0 })
+  while codes.last() == Int(' ') { _ = codes.pop() }
+  codes
 }
 
 fn expected_numbers(drawn: [DrawnEntry]) -> List<Int> {
@@ -223,11 +236,11 @@ test "a radio gets what it can hold, and is told the rest" (
   })
 
   var clashes = List<NameClash>()
-  for each in loaded {
+  named = loaded.filter(each => each.name != "")
+  for each in named {
     name = radio.cut(each.name)
-    alike = loaded.filter(other => radio.cut(other.name) == name)
-    differ = alike.any(other => other.name != each.name)
-    if radio.longest_name > 0 and differ and alike[0].number == each.number {
+    alike = named.filter(other => as_read(radio.cut(other.name)) == as_read(name))
+    if radio.longest_name > 0 and alike.size >= 2 and alike[0].number == each.number {
       clashes.push(NameClash { name, numbers: alike.map(other => other.number) })
     }
   }

@@ -15,6 +15,7 @@
 9. The file for my radio has only channels that it can hold, with no frequency rounded and no tone dropped to fit.
 10. Two members on a talk-around hear each other, since it sends the signal that it waits for.
 11. A program that promises never to panic can use the whole package and be released.
+12. I'm told of every group of channels that look alike in my radio's file, and of no other.
 
 ## Other rules that a user would notice
 - A row with several faults gets the first of these: its output, its transmit frequency, the tone it sends, the tone it waits for.
@@ -28,7 +29,8 @@
 - Each of a channel's frequencies is checked against a radio's steps by itself, so it may receive on one step and transmit on another.
 - A column that the tone mode ignores has CHIRP's default, 88.5 or 023, even for a radio that lacks that value.
 - A channel that's left out of a radio's file is listed under its whole name.
-- Cut names are compared exactly, so "Net" differs from "NET" and from "Net ". A cut can fall between a letter and a combining accent.
+- A cut can fall between a letter and a combining accent.
+- Only plain spaces are dropped when names are compared, and not tabs or no-break spaces. A name of only spaces isn't empty, so two of those look alike.
 - A number that's refused or left out has no line in the file, so the file doesn't erase what a radio already has in that memory.
 - A talk-around whose number would be beyond the largest Int is listed as missing too.
 - Repeaters that share an output each get their own talk-around. One with an empty name gets "TA ", with the space.

@@ -1,9 +1,9 @@
-// Finds the channels that a member can't tell apart once their names are cut to fit a radio.
+// Finds the channels that a member can't tell apart by the names in a radio's file.
 
 import ./cards { Number, NumberedChannel }
 import ./radios { Radio }
 
-// A cut name that stands for different names, with the numbers of all the channels that show it.
+// The numbers of two or more channels that look alike, with the lowest one's cut name.
 pub data NameClash { name: Text, numbers: List<Number> }
 
 // The clashes, and the numbers in each, keep the order of the channels.
@@ -15,11 +15,37 @@ pub fn clashes_among(loaded: [NumberedChannel], radio: Radio) -> List<NameClash>
   // A radio that shows no names has none to confuse.
   if radio.description.longest_name == 0 { return [] }
 
-  groups = loaded.group_by(each => radio.shown_name(each.channel.name))
-  groups.filter_map((name, group) => {
-    if group.all(each => each.channel.name == group[0].channel.name) { return none }
-    NameClash { name, numbers: group.map(each => each.number) }
+  named = loaded.filter(each => not each.channel.name.is_empty())
+  groups = named.group_by(each => look_of(radio.shown_name(each.channel.name)))
+  prove identical(named, with_names(loaded))
+  prove every look, group in groups { identical(group, showing(look, named, longest)) }
+
+  prove every look, group in groups {
+    group.size > 0 and look.bytes == as_read(cut(group[0], longest))
+  }
+
+  prove every each in named {
+    any look, _ in groups { look.bytes == as_read(cut(each, longest)) }
+  }
+
+  clashes = groups.filter_map((_, group) => {
+    if group.size < 2 { return none }
+    NameClash {
+      name: radio.shown_name(group[0].channel.name),
+      numbers: group.map(each => each.number),
+    }
   })
+
+  prove every clash in clashes { is_clash_of(clash, named, longest) }
+  prove clashes.all_distinct(clash => as_read(clash.name))
+  clashes
+}
+
+// A space at the end can't be seen, and many radios have only capitals.
+fn look_of(name: Str) -> Text {
+  claim result.bytes == as_read(name)
+
+  name.trim_end_chars(" ").upper_ascii()
 }
 
 // The claims are written in terms of these definitions, which are never compiled.

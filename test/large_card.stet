@@ -1,5 +1,6 @@
 // Takes cards of 200,000 entries, numbered in several orders, through the built package to a
-// radio's file, and reads each file back. Each order is tried with talk-arounds too.
+// radio's file, and reads each file back. Each order is tried with talk-arounds too, and with names
+// that all look alike.
 import channels { BandPlan, Megahertz, Row }
 import csv
 import channels/cards { Entry, Number }
@@ -122,6 +123,34 @@ fn check_talk_arounds(order: Order, radio: Radio) {
   }
 }
 
+// However they're spelled and cut, these names make one group.
+const spellings: List<Text> = ["Net", "NET", "net ", "Net   2"]
+
+fn check_one_look(order: Order, radio: Radio) {
+  entries = List.filled_by(entry_count, index => Entry {
+    row: Row {
+      name: spellings[index % spellings.size],
+      output: output_of(index),
+      shift: :simplex,
+      tone_mode: :off,
+    },
+    number: order.numbers_at(index).0,
+  })
+
+  start = Clock.monotonic()
+  exported = chirp.for_radio(cards.validate(entries, BandPlan.united_states()), radio)
+  elapsed = Clock.monotonic() - start
+  if elapsed > time_limit {
+    fail Mismatch { order, what: "with one look it took {elapsed}" }
+  }
+
+  numbers = List.filled_by(entry_count, index => order.numbers_at(index).1).sorted()
+  expected: List<List<Number>> = if order is :all_the_same { [] } else { [numbers] }
+  if exported.name_clashes.map(clash => clash.numbers) != expected {
+    fail Mismatch { order, what: "the clash of every channel" }
+  }
+}
+
 fn main() {
   radio = Radio.new(Description {
     first_memory: 0,
@@ -136,5 +165,6 @@ fn main() {
   for order in Order.all {
     check(order, radio)
     check_talk_arounds(order, radio)
+    check_one_look(order, radio)
   }
 }

@@ -32,3 +32,47 @@ expect_refused 'Hilltop 70cm' 'the entry at index 0 holds number 50'
 
 run_with 1 'hilltop|quarry'
 expect_refused Quarry "it wouldn't transmit inside the band from 144 to 148 MHz"
+
+# Whatever the entries are, each line names a refused one and gives its reason. Those are all that a
+# refusal vouches for, since another entry may be on its number.
+cat > "$work/refusals.stet" <<END
+import channels/cards { Card }
+
+pub fn log_refusals(card: Card) {
+$(grep 'in card.refusals' "$work/example")
+}
+END
+
+cat > "$work/refusals.tests" <<'END'
+import channels { BandPlan, Row }
+import channels/cards { Entry }
+import system { FakeLog }
+
+type Small = Int where 0 <= it <= 3
+
+test "a line says which entry was refused and why, and has no other number" (
+  drawn: List<(Small?, Bool)>,
+) {
+  entries = List.filled_by(drawn.size, index => {
+    (number, is_good) = drawn[index]
+    output: channels.Megahertz = if is_good { 146.94 } else { 147.99 }
+    Entry { row: Row { name: "Site{index}", output, shift: :plus, tone_mode: :off }, number }
+  })
+
+  card = cards.validate(entries, BandPlan.united_states())
+  var log = FakeLog.new()
+  with Log = edit log { log_refusals(card) }
+  expect log.lines.size == card.refusals.size
+  for at, refusal in card.refusals {
+    var rest = copy log.lines[at]
+    for part in ["Site{refusal.index}", "{refusal.reason}"] {
+      expect rest.contains(part)
+      rest = rest.replace(part, "")
+    }
+
+    expect not rest.bytes.any(byte => byte.is_digit())
+  }
+}
+END
+
+stet test "$work/refusals.stet" > "$work/log" 2>&1 || fail "the example's log misleads for some card"

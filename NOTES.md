@@ -31,6 +31,6 @@
 - A channel that's left out of a radio's file is listed under its whole name.
 - A cut can fall between a letter and a combining accent.
 - Only plain spaces are dropped when names are compared, and not tabs or no-break spaces. A name of only spaces isn't empty, so two of those look alike.
-- A number that's refused or left out has no line in the file, so the file doesn't erase what a radio already has in that memory.
+- A file has lines only for the channels that it loads. Where no channel is loaded on a number, it doesn't erase what a radio already has in that memory.
 - A talk-around whose number would be beyond the largest Int is listed as missing too.
 - Repeaters that share an output each get their own talk-around. One with an empty name gets "TA ", with the space.

@@ -33,7 +33,8 @@ Reason is Shown {
   }
 }
 
-// An entry that isn't on the card. Its index among the entries counts from 0.
+// An entry that isn't on the card. Its index among the entries counts from 0. An earlier entry that
+// states the same number may be on it.
 pub data Refusal { index: Size, row: Row, number: Number, reason: Reason }
 
 pub type Distance = talk_arounds.Distance
@@ -70,8 +71,8 @@ pub type Card {
 // `numbers` has one for each entry.
 data Source { entries: List<Entry>, plan: BandPlan, distance: Distance?, numbers: List<Number> }
 
-// Validates and numbers the entries. One that's refused still holds its number, which stays empty.
-// Given a distance, each repeater also gets a talk-around, that far above its own number.
+// Validates and numbers the entries. The first entry with a number holds it, even if its row is
+// refused. Given a distance, each repeater also gets a talk-around, that far above its own number.
 pub fn validate(entries: [Entry], plan: BandPlan, talk_around_distance: Distance? = none) -> Card {
   claim result.source.entries == entries and identical(result.source.plan, plan)
   claim result.source.distance == talk_around_distance

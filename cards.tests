@@ -6,7 +6,7 @@ const off_two_meters =
 
 fn Card.listing(self) -> List<Text> { @channels.map(each => "{each.number} {each.channel.name}") }
 
-test "a refused entry's number stays empty, and mending its row moves no other" {
+test "a bad row's entry holds its number, and mending the row moves no other" {
   var entries = club_entries()
   card = card_of(entries)
   expect card.listing()
@@ -122,7 +122,7 @@ test "a talk-around never takes an entry's number, whether it's stated or given"
   expect card_of(entries, 2).refusals.is_empty()
 }
 
-test "a refused entry's number stays empty, so mending its row displaces no talk-around" {
+test "a bad row's entry holds its number, so mending the row displaces no talk-around" {
   var entries = [entry("Hilltop", 146.94, :minus), entry("Quarry", 147.99, :plus, number: 11)]
   card = card_of(entries, 10)
   expect card.listing() == ["1 Hilltop"]

@@ -112,8 +112,7 @@ proof fn numberings_agree(a: [Number], before: [Entry], b: [Number], after: [Ent
   numberings_agree(a, before, b, after, last)
 }
 
-// An entry's number never has anything but that entry's own channel, so a refused one's stays
-// empty.
+// A number that an entry holds never has anything but that entry's own channel.
 pub proof fn no_entry_is_displaced(card: Card) {
   claim every each in card.channels {
     every i in 0..card.source.entries.size {

@@ -1,7 +1,7 @@
 # Notes
 
 ## Open questions about the spec
-- **What should happen when a talk-around's number belongs to an entry?** With a distance of 10 and entries 1 and 11, the ticket gives 11 to two channels, which rule 6 forbids. The entry keeps its number, and the card lists the talk-around as missing, with the reason. That goes for a refused entry's number too, since mending its row would otherwise push the talk-around off the card (rule 8). So "if 1 is down, go to 11" is wrong on that card, and the club has to read the list. The alternative is to refuse the whole card until the club picks another distance.
+None.
 
 ## Rules that must always hold
 1. Nothing reaches my radio unless the validator issued it. Only the validator makes a card.

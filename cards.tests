@@ -135,6 +135,24 @@ test "a bad row's entry holds its number, so mending the row displaces no talk-a
   expect mended.missing_talk_arounds == card.missing_talk_arounds
 }
 
+test "a new entry can take a talk-around's number, unless it states a free one" {
+  printed = [entry("Hilltop", 146.94, :minus, number: 1), entry("Dam", 145.23, :minus, number: 2)]
+  expect card_of(printed, 2).listing() == ["1 Hilltop", "2 Dam", "3 TA Hilltop", "4 TA Dam"]
+
+  var entries = copy printed[..]
+  entries.push(entry("Mill", 147.00, :minus))
+  card = card_of(entries, 2)
+  expect card.listing() == ["1 Hilltop", "2 Dam", "3 Mill", "4 TA Dam", "5 TA Mill"]
+  expect card.missing_talk_arounds
+    == [MissingTalkAround { number: 1, name: "Hilltop", reason: :number_taken(3, 2) }]
+
+  entries[2].number = 5
+  stated = card_of(entries, 2)
+  expect stated.listing()
+    == ["1 Hilltop", "2 Dam", "3 TA Hilltop", "4 TA Dam", "5 Mill", "7 TA Mill"]
+  expect stated.missing_talk_arounds.is_empty()
+}
+
 test "an entry that's refused for its number gets no talk-around" {
   card = card_of([entry("A", number: 4), entry("B", 146.94, :minus, number: 4)], 10)
   expect card.listing() == ["4 A"]

@@ -17,6 +17,8 @@ pub fn clashes_among(loaded: [NumberedChannel], radio: Radio) -> List<NameClash>
 
   named = loaded.filter(each => not each.channel.name.is_empty())
   groups = named.group_by(each => look_of(radio.shown_name(each.channel.name)))
+
+  // Each group is all the channels with one look, and no named channel is without a group.
   prove identical(named, with_names(loaded))
   prove every look, group in groups { identical(group, showing(look, named, longest)) }
 

@@ -41,7 +41,11 @@ internal fn add_to(
   var added = List<NumberedChannel>(), missing = List<Missing>()
   for at, each in listed {
     invariant are_talk_arounds_for(added, listed[..at], distance, numbers)
+
+    // The talk-arounds keep their repeaters' order, so no two share a number.
     invariant has_rising_numbers(added)
+
+    // Each other repeater so far is listed, with its reason.
     invariant lists_missing(missing, listed[..at], distance, numbers)
 
     settings = each.channel.settings()

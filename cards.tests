@@ -167,6 +167,57 @@ test "a talk-around's number may be the largest Int, and one beyond that is miss
     == [MissingTalkAround { number: 1, name: "B", reason: :number_too_large }]
 }
 
+test "a club's own plan decides which repeaters are accepted, and each of those gets a talk-around" {
+  lower = Band { low: 144, high: 146, standard_offset: 0.6 }
+  upper = Band { low: 146, high: 148 }
+  plan = BandPlan.new([Band { low: 430, high: 440, standard_offset: 7.6 }, lower, upper])
+  entries = [
+    entry("Alp", 438.8, :minus),
+    entry("Edge", 145.6, :plus),
+    entry("Upper", 146.94, :minus),
+    entry("Lower", 145.6, :minus),
+  ]
+
+  card = validate(entries, plan, 10)
+  expect card.listing() == ["1 Alp", "4 Lower", "11 TA Alp", "14 TA Lower"]
+  settings = card.channels.map(each => each.channel.settings())
+  expect settings.map(each => (each.receive_hz, each.transmit_hz)) == [
+    (438_800_000, 431_200_000),
+    (145_600_000, 145_000_000),
+    (438_800_000, 438_800_000),
+    (145_600_000, 145_600_000),
+  ]
+
+  expect card.refusals.map(refusal => "{refusal.number} {refusal.row.name}: {refusal.reason}") == [
+    "2 Edge: it wouldn't transmit inside the band from 144 to 146 MHz",
+    "3 Upper: the band from 146 to 148 MHz has no standard offset, so state one",
+  ]
+
+  expect card.missing_talk_arounds.is_empty()
+}
+
+test "repeaters that share an output each get a talk-around, with their own tone" {
+  entries = [
+    entry("East", 146.94, :minus, :tone_squelch(100.0)),
+    entry("West", 146.94, :minus, :tone_squelch(123.0)),
+  ]
+
+  card = card_of(entries, 10)
+  expect card.listing() == ["1 East", "2 West", "11 TA East", "12 TA West"]
+  settings = card.channels[2..].map(each => each.channel.settings())
+  expect settings.map(each => (each.transmit_signal, each.receive_signal))
+    == [(:tone(100.0), :tone(100.0)), (:tone(123.0), :tone(123.0))]
+}
+
+test "a number or a distance that's too low is none, which means that there isn't one" {
+  (number, distance) = (Number.of(-7), Distance.of(0))
+  expect number is none and distance is none
+
+  card = card_of([entry("Hilltop", 146.94, :minus, number: number)], distance)
+  expect card.listing() == ["1 Hilltop"]
+  expect card.refusals.is_empty() and card.missing_talk_arounds.is_empty()
+}
+
 test "a reason says what to mend" {
   expect "{Reason.number_taken(7, 0)}" == "the entry at index 0 holds number 7"
   expect "{TalkAroundReason.number_taken(11, 2)}" == "the entry at index 2 holds number 11"

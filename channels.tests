@@ -127,3 +127,8 @@ test "an empty directory has no channels and no refusals" {
   outcome = validate_all([], plan)
   expect outcome.channels.is_empty() and outcome.refusals.is_empty()
 }
+
+test "a frequency or a tone with too many places isn't rounded when it's read" {
+  expect Megahertz.read("146.9400001") is none
+  expect Tone.read("88.55") is none
+}

@@ -1,6 +1,7 @@
 // Follows a club's card to the files for its members' radios.
+import channels { BandPlan }
 import csv
-import channels/radios { Description, Radio }
+import channels/radios { Description, Radio, Range }
 import ../chirp { Export, LeftOut, NameClash }
 import ../club { card_of, club_entries, entry, five_entries, handheld, old_mobile }
 
@@ -90,6 +91,42 @@ test "a radio with none of the card's memories gets the header alone" {
   expect exported.file == chirp.to_csv([])
   expect exported.left_out.map(left => left.number) == [0, 1, 2, 4, 5, 50]
   expect exported.left_out.all(left => left.reason == :no_such_memory(left.number))
+}
+
+test "a column that the mode ignores has 88.5, even for a radio that lacks that tone" {
+  radio = Radio.new(Description { ..handheld, lacking_tones: [88.5] })
+  card = card_of([entry("Plain"), entry("Toned", tone_mode: :tone(88.5))])
+  exported = chirp.for_radio(card, radio)
+  expect lines(exported) == ["1,Plain,146.520000,,0.000000,,88.5,88.5,023,NN,023,Tone->Tone,FM"]
+  expect reasons(exported) == ["2: the radio lacks 88.5 Hz"]
+}
+
+test "a radio's lists may be in any order, and may repeat or overlap" {
+  upper = Range { low: 146.5, high: 148 }
+  radio = Radio.new(Description {
+    ..handheld,
+    ranges: [upper, Range { low: 144, high: 146.6 }, upper],
+    steps_hz: [6_250, 5_000, 5_000],
+    lacking_tones: [69.3, 69.3],
+  })
+
+  card = card_of([
+    entry("Hilltop", 146.94, :minus),
+    entry("Toned", tone_mode: :tone(69.3)),
+    entry("UHF", 444.1, :plus),
+  ])
+
+  exported = chirp.for_radio(card, radio)
+  expect lines(exported) == ["1,Hilltop,146.940000,-,0.600000,,88.5,88.5,023,NN,023,Tone->Tone,FM"]
+  expect reasons(exported)
+    == ["2: the radio lacks 69.3 Hz", "3: 444.1 MHz is in none of the radio's ranges"]
+}
+
+test "both exporters write a name that looks like a formula just as it is" {
+  formula = entry("=1+1")
+  file = chirp.to_csv([]) + "1,=1+1,146.520000,,0.000000,,88.5,88.5,023,NN,023,Tone->Tone,FM\r\n"
+  expect chirp.to_csv([channels.validate(formula.row, BandPlan.united_states())]) == file
+  expect chirp.for_radio(card_of([formula]), Radio.new(handheld)).file == file
 }
 
 test "a name is cut before it's quoted, and never inside a code point" {
@@ -190,6 +227,17 @@ test "a name of spaces isn't an empty one, and other blanks aren't spaces" {
   given = ["", "  ", " ", "       far", "Net", "Net\t", "Net\n", "Net\u{a0}"]
   exported = chirp.for_radio(card_of(given.map(name => entry(name))), Radio.new(handheld))
   expect exported.name_clashes == [NameClash { name: "  ", numbers: [2, 3, 4] }]
+}
+
+test "a cut can fall between a letter and its combining accent, and so make a clash" {
+  card = card_of([entry("Zu\u{308}rich"), entry("Zug")])
+  two = chirp.for_radio(card, Radio.new(Description { ..handheld, longest_name: 2 }))
+  expect names(two) == ["Zu", "Zu"]
+  expect two.name_clashes == [NameClash { name: "Zu", numbers: [1, 2] }]
+
+  three = chirp.for_radio(card, Radio.new(Description { ..handheld, longest_name: 3 }))
+  expect names(three) == ["Zu\u{308}", "Zug"]
+  expect three.name_clashes.is_empty()
 }
 
 test "talk-arounds are exported among the other channels, and their cut names can clash" {

@@ -107,6 +107,32 @@ fn main() {
 }
 END
 
+# A caller's own claims may use the terms that cards.stet makes public, and rest on its claims.
+careful own_claims <<'END'
+import club/channels { BandPlan, Row }
+import club/channels/cards { Card, Entry, Number, NumberedChannel }
+
+fn listed(card: Card) -> List<NumberedChannel> {
+  claim cards.has_rising_numbers(result)
+
+  card.channels
+}
+
+fn holders_of_one(number: Number) -> Map<Number, Size> {
+  claim cards.is_holder(0, number, [number]) and cards.are_holders_of(result, [number])
+
+  var holders = Map<Number, Size>()
+  holders[number] = 0
+  holders
+}
+
+fn main() {
+  row = Row { name: "Hilltop", output: 146.94, shift: :minus, tone_mode: :off }
+  card = cards.validate([Entry { row }], BandPlan.united_states())
+  Console.print("{listed(card).size} {holders_of_one(7).size}")
+}
+END
+
 # A call that's added to the package has to be added to that program. Callers can reach a pub
 # module's functions, and the methods of a type from any module.
 : > report
@@ -129,6 +155,7 @@ stet release > report 2>&1 || fail "a program that must not panic wasn't release
 
 expect_line no_distance '^1$'
 expect_line distance '^2$'
+expect_line own_claims '^1 1$'
 expect_line readme_rows '^1,Hilltop,146.940000,'
 expect_line readme_card '^50,Hilltop,444.106250,'
 expect_line readme_distance '^101,TA Hill,146.940000,'

@@ -9,16 +9,16 @@ must not panic
 must terminate
 
 import ./channels { BandPlan, Channel, Row, first_fault, is_channel_for, is_resolvable, is_true_of }
+import ./numbering { number_taken_text, sort_by_number }
 import ./talk_arounds { adds_talk_arounds, is_repeater, lists_missing }
 
 part proofs/cards
 
-pub type Number = Int where it >= 0
+pub type Number = numbering.Number
+pub type NumberedChannel = numbering.NumberedChannel
 
 // An entry that states no number gets the lowest that's free, from 1 up.
 pub data Entry { row: Row, number: Number? = none }
-
-pub data NumberedChannel { number: Number, channel: Channel }
 
 // Why an entry isn't on the card. The holder is the index of the first entry that states the
 // number.
@@ -28,7 +28,7 @@ Reason is Shown {
   fn text(self) -> Text {
     match self {
       :bad_row(reason) => "{reason}"
-      :number_taken(number, holder) => "the entry at index {holder} holds number {number}"
+      :number_taken(number, holder) => number_taken_text(number, holder)
     }
   }
 }
@@ -82,8 +82,7 @@ pub fn validate(entries: [Entry], plan: BandPlan, talk_around_distance: Distance
   var holders = Map<Number, Size>(), issued = List<NumberedChannel>(), refusals = List<Refusal>()
   for index, entry in entries {
     // Each number so far has its first entry as its holder, so no second channel can get it.
-    invariant (every number, at in holders { at < index and is_holder(at, number, numbers) })
-      and (every i in 0..index { holders.has(numbers[i]) })
+    invariant are_holders_of(holders, numbers[..index])
       and every each in issued { holders.has(each.number) }
 
     // So the sort will leave the numbers strictly rising.
@@ -122,20 +121,6 @@ pub fn validate(entries: [Entry], plan: BandPlan, talk_around_distance: Distance
   }
 }
 
-internal fn sort_by_number(edit listed: List<NumberedChannel>) {
-  proved require listed.all_distinct(each => each.number)
-  claim has_rising_numbers(listed) and listed.size == (old listed).size
-  claim every each in listed {
-    any other in old listed { identical(each, other) }
-  }
-
-  claim every other in old listed {
-    any each in listed { identical(each, other) }
-  }
-
-  listed.sort_by_int(each => each.number)
-}
-
 // Returns each entry's number. It never looks at a row, so mending one can't move another.
 fn numbers_for(entries: [Entry]) -> List<Number> {
   claim is_numbering(result, entries)
@@ -172,11 +157,17 @@ fn numbers_for(entries: [Entry]) -> List<Number> {
 
 // The claims above are written in terms of these definitions, which are never compiled.
 
-// No two channels share a number.
+// A caller's own claims may use these three, and it can't import numbering.stet.
 pub spec fn has_rising_numbers(listed: [NumberedChannel]) -> Bool {
-  every i in 0..listed.size {
-    every j in 0..i { listed[j].number < listed[i].number }
-  }
+  numbering.has_rising_numbers(listed)
+}
+
+pub spec fn is_holder(index: Int, number: Int, numbers: [Number]) -> Bool {
+  numbering.is_holder(index, number, numbers)
+}
+
+pub spec fn are_holders_of(holders: Map<Number, Size>, numbers: [Number]) -> Bool {
+  numbering.are_holders_of(holders, numbers)
 }
 
 // These are the channels of the accepted entries among the first `count`, each under its number.
@@ -229,18 +220,6 @@ spec fn is_true_refusal(refusal: Refusal, source: Source) -> Bool {
         and source.entries[holder].number == number
         and is_holder(holder, number, source.numbers)
     }
-}
-
-pub spec fn are_holders_of(holders: Map<Number, Size>, numbers: [Number]) -> Bool {
-  (every number, at in holders { is_holder(at, number, numbers) })
-    and every number in numbers { holders.has(number) }
-}
-
-// It's the first entry with that number, whether or not its row is good.
-pub spec fn is_holder(index: Int, number: Int, numbers: [Number]) -> Bool {
-  0 <= index < numbers.size
-    and numbers[index] == number
-    and every i in 0..index { numbers[i] != number }
 }
 
 spec fn is_numbering(numbers: [Number], entries: [Entry]) -> Bool {

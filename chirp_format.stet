@@ -4,8 +4,8 @@
 
 import csv
 import system
-import ./cards { NumberedChannel }
 import ./channels { Channel, Settings, Signal }
+import ./numbering { NumberedChannel }
 import ./tones { standard_codes, standard_tones }
 
 // A file's lines, as a CSV reader finds their cells. The first is the header.

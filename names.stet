@@ -1,6 +1,6 @@
 // Finds the channels that a member can't tell apart by the names in a radio's file.
 
-import ./cards { Number, NumberedChannel }
+import ./numbering { Number, NumberedChannel }
 import ./radios { Radio }
 
 // The numbers of two or more channels that look alike, with the lowest one's cut name.

@@ -1,7 +1,10 @@
 // Makes the channels on which members talk to each other directly, when a repeater is off the air.
 
-import ./cards { Number, NumberedChannel, are_holders_of, has_rising_numbers, is_holder }
 import ./channels { BandPlan, Channel, Megahertz, Row }
+import ./numbering {
+  Number, NumberedChannel, are_holders_of, has_rising_numbers, is_holder, number_taken_text,
+  sort_by_number,
+}
 
 // How far a talk-around's number is above its repeater's.
 pub type Distance = Int where it >= 1
@@ -12,7 +15,7 @@ pub type Reason = number_taken(number: Number, holder: Size) | number_too_large
 Reason is Shown {
   fn text(self) -> Text {
     match self {
-      :number_taken(number, holder) => "the entry at index {holder} holds number {number}"
+      :number_taken(number, holder) => number_taken_text(number, holder)
       :number_too_large => "its number would be above {Int.max_value()}"
     }
   }
@@ -70,7 +73,7 @@ internal fn add_to(
 
   spec joined = listed
   prove adds_talk_arounds(joined, own, distance, numbers)
-  cards.sort_by_number(edit listed)
+  sort_by_number(edit listed)
   missing
 }
 

@@ -111,4 +111,5 @@ pub fn validate(row: Row, plan: BandPlan) -> Channel fails Reason
 pub fn validate_all(rows: [Row], plan: BandPlan) -> Outcome
 pub type Card { pub readonly channels: List<NumberedChannel>, pub readonly refusals: List<Refusal>, pub readonly missing_talk_arounds: List<MissingTalkAround>, … }
 pub type Channel { pub readonly name: Text, … }
+pub type NumberedChannel = numbering.NumberedChannel
 END

@@ -43,7 +43,11 @@ internal fn add_to(
 
   var added = List<NumberedChannel>(), missing = List<Missing>()
   for at, each in listed {
-    invariant are_talk_arounds_for(added, listed[..at], distance, numbers)
+    // `added` has the talk-arounds of the repeaters so far, and nothing else.
+    invariant has_every_talk_around(added, listed[..at], distance, numbers)
+    invariant every made in added {
+      any repeater in listed[..at] { is_placed_for(made, repeater, distance, numbers) }
+    }
 
     // The talk-arounds keep their repeaters' order, so no two share a number.
     invariant has_rising_numbers(added)
@@ -98,6 +102,9 @@ fn channel_for(repeater: Channel) -> Channel {
     tone_mode: :cross(settings.receive_signal, settings.receive_signal),
   }
 
+  // The plan has just this band on purpose. Using the card's plan takes a `proved require` that it
+  // has the band, and that stopped the release of callers that say `must not panic`. The package's
+  // own proofs still passed, so run test/careful_callers.sh if you change this.
   channels.validate(row, BandPlan.new([settings.band])) catch _ {
     panic("a repeater's band, output and signal are valid")
   }
@@ -120,27 +127,21 @@ pub spec fn adds_talk_arounds(
     and (every other in own {
       any each in listed { identical(each, other) }
     })
-    and every other in own {
-      if is_repeater(other) and is_free(other.number + distance, numbers) {
-        any each in listed { is_placed_for(each, other, distance, numbers) }
-      }
-    }
+    and has_every_talk_around(listed, own, distance, numbers)
 }
 
-spec fn are_talk_arounds_for(
-  added: [NumberedChannel],
+// Each repeater's talk-around is in the list, if its number is free.
+spec fn has_every_talk_around(
+  listed: [NumberedChannel],
   own: [NumberedChannel],
   distance: Int,
   numbers: [Number],
 ) -> Bool {
-  (every each in added {
-    any other in own { is_placed_for(each, other, distance, numbers) }
-  })
-    and every other in own {
-      if is_repeater(other) and is_free(other.number + distance, numbers) {
-        any each in added { is_placed_for(each, other, distance, numbers) }
-      }
+  every other in own {
+    if is_repeater(other) and is_free(other.number + distance, numbers) {
+      any each in listed { is_placed_for(each, other, distance, numbers) }
     }
+  }
 }
 
 // There's one item for each of the other repeaters, in order, with a true reason.

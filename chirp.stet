@@ -7,14 +7,15 @@ must not panic
 must terminate
 
 import csv
-import ./cards { Card, Number, NumberedChannel }
+import ./cards { Card }
 import ./channels { Channel, Megahertz, Settings, Signal, Tone }
 import ./chirp_format {
   has_lines, has_no_cross_mode, has_unique_locations, is_export_of, is_header, is_line_for,
   is_numbered_export_of, lines_of,
 }
 import ./names
-import ./radios { Description, Radio, can_hold, is_first_reason }
+import ./radios { Radio }
+import ./selection { held_by, lists_left_out }
 import ./tones { is_listed }
 
 part proofs/chirp
@@ -27,9 +28,7 @@ pub fn to_csv(channels: [Channel], first_number: u32 = 1) -> Text {
   file_of(memories_for(channels, first_number))
 }
 
-// A channel of the card that a radio can't hold, under its whole name.
-pub data LeftOut { number: Number, name: Text, reason: radios.Reason }
-
+pub type LeftOut = selection.LeftOut
 pub type NameClash = names.NameClash
 
 // A radio's file, and what its owner should be told. Both lists are in number order, where a clash
@@ -52,19 +51,7 @@ pub fn for_radio(card: Card, radio: Radio) -> Export {
   claim has_lines(result.file, card.channels.size - result.left_out.size)
   claim description.has_cross_modes or has_no_cross_mode(result.file)
 
-  var loaded = List<NumberedChannel>(), left_out = List<LeftOut>()
-  for at, each in card.channels {
-    invariant identical(loaded, held_by(description, card.channels[..at]))
-    invariant loaded.size + left_out.size == at
-    invariant cards.has_rising_numbers(loaded)
-
-    if radio.obstacle(each.number, each.channel.settings()) is some(reason) {
-      left_out.push(LeftOut { number: each.number, name: each.channel.name, reason })
-    } else {
-      loaded.push(each)
-    }
-  }
-
+  (loaded, left_out) = selection.select_for(radio, card.channels)
   memories =
     loaded.map(each => memory_for(each.channel, each.number, radio.shown_name(each.channel.name)))
   Export { file: file_of(memories), left_out, name_clashes: names.clashes_among(loaded, radio) }
@@ -219,22 +206,6 @@ fn Memory.cells(self) -> List<Text> {
     @tones.mode.cross_cell,
     "FM",
   ]
-}
-
-// These say which of a card's channels a radio gets. They're only for the claims above.
-
-spec fn held_by(radio: Description, listed: [NumberedChannel]) -> List<NumberedChannel> {
-  listed.filter(each => can_hold(radio, each.number, each.channel.settings()))
-}
-
-// There's one item for each of the other channels, in order, with the first reason that's true.
-spec fn lists_left_out(left_out: [LeftOut], listed: [NumberedChannel], radio: Description) -> Bool {
-  others = listed.filter(each => not can_hold(radio, each.number, each.channel.settings()))
-  left_out.size == others.size and every i, other in others {
-    left_out[i].number == other.number
-      and left_out[i].name == other.channel.name
-      and is_first_reason(left_out[i].reason, radio, other.number, other.channel.settings())
-  }
 }
 
 // These say what a Memory stands for, as chirp_format.stet does for the text. They're only for the

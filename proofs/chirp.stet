@@ -17,8 +17,6 @@ spec fn are_rows_for(rows: [List<Text>], memories: [Memory]) -> Bool {
     and every i in 0..memories.size { is_line_of(bytes_of(rows[1 + i]), memories[i]) }
 }
 
-spec fn bytes_of(cells: [Text]) -> List<List<u8>> { cells.map(cell => cell.bytes) }
-
 proof fn row_is_added(
   before: csv.Writer,
   after: csv.Writer,

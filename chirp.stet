@@ -6,19 +6,16 @@ must be proved
 must not panic
 must terminate
 
-import csv
 import ./cards { Card }
 import ./channels { Channel }
+import ./chirp_file { file_of }
 import ./chirp_format {
-  has_lines, has_no_cross_mode, has_unique_locations, is_export_of, is_header,
-  is_numbered_export_of, lines_of,
+  has_lines, has_no_cross_mode, has_unique_locations, is_export_of, is_numbered_export_of,
 }
-import ./chirp_lines { Memory, bytes_of, header, is_line_of, memories_for, memory_for }
+import ./chirp_lines { memories_for, memory_for }
 import ./names
 import ./radios { Radio }
 import ./selection { held_by, lists_left_out }
-
-part proofs/chirp
 
 // Returns a file with the channels in order, numbered up from `first_number`.
 pub fn to_csv(channels: [Channel], first_number: u32 = 1) -> Text {
@@ -55,36 +52,4 @@ pub fn for_radio(card: Card, radio: Radio) -> Export {
   memories =
     loaded.map(each => memory_for(each.channel, each.number, radio.shown_name(each.channel.name)))
   Export { file: file_of(memories), left_out, name_clashes: names.clashes_among(loaded, radio) }
-}
-
-fn file_of(memories: [Memory]) -> Text {
-  claim is_file_of(result, memories)
-
-  // The writer for spreadsheets would mark the + and - under Duplex, which CHIRP couldn't read.
-  var writer = csv.Writer.for_programs(',')
-  spec empty = writer
-  writer.write_row(header)
-  proof row_is_added(empty, writer, [], header)
-
-  spec var rows: List<List<Text>> = [header]
-  for at, memory in memories {
-    // The text so far reads back as the header and a line for each memory that's done.
-    invariant has_written(writer, rows) and are_rows_for(rows, memories[..at])
-
-    cells = memory.cells()
-    spec before = writer
-    writer.write_row(cells)
-
-    // Whatever is in these cells, the text now reads back as the earlier rows and then this one.
-    proof row_is_added(before, writer, rows, cells)
-    spec rows += [cells]
-  }
-
-  proof file_reads_back(writer, rows, memories)
-  writer.take_text()
-}
-
-spec fn is_file_of(file: [u8], memories: [Memory]) -> Bool {
-  has_lines(file, memories.size)
-    and every i in 0..memories.size { is_line_of(lines_of(file)[1 + i], memories[i]) }
 }

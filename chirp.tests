@@ -1,3 +1,4 @@
+import csv
 import ./channels { BandPlan, Row, Shift, ToneMode, validate }
 
 const plan = BandPlan.united_states()

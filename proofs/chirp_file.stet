@@ -1,6 +1,6 @@
 // Carries what's known of each line's cells through the CSV writer, to the text of the whole file.
 
-part of chirp
+part of chirp_file
 
 // The writer's text reads back as these rows.
 spec fn has_written(writer: csv.Writer, rows: [List<Text>]) -> Bool {

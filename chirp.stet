@@ -10,7 +10,8 @@ import ./cards { Card }
 import ./channels { Channel }
 import ./chirp_file { file_of }
 import ./chirp_format {
-  has_lines, has_no_cross_mode, has_unique_locations, is_export_of, is_numbered_export_of,
+  has_lines, has_no_cross_mode, has_unique_locations, is_file_of_channels,
+  is_file_of_numbered_channels,
 }
 import ./chirp_lines { memories_for, memory_for }
 import ./names
@@ -19,7 +20,7 @@ import ./selection { held_by, lists_left_out }
 
 // Returns a file with the channels in order, numbered up from `first_number`.
 pub fn to_csv(channels: [Channel], first_number: u32 = 1) -> Text {
-  claim is_export_of(result, channels, first_number)
+  claim is_file_of_channels(result, channels, first_number)
   claim has_unique_locations(result)
 
   file_of(memories_for(channels, first_number))
@@ -38,7 +39,7 @@ pub fn for_radio(card: Card, radio: Radio) -> Export {
   spec description = radio.description
   spec held = held_by(description, card.channels)
 
-  claim is_numbered_export_of(result.file, held, description.longest_name)
+  claim is_file_of_numbered_channels(result.file, held, description.longest_name)
   claim lists_left_out(result.left_out, card.channels, description)
   claim names.are_clashes_of(result.name_clashes, held, description.longest_name)
 

@@ -2,12 +2,12 @@
 
 import csv
 import ./chirp_format { has_lines, is_header, lines_of }
-import ./chirp_lines { Memory, bytes_of, header, is_line_of }
+import ./chirp_lines { Memory, bytes_of, header, is_line_of_memory }
 
 part proofs/chirp_file
 
 internal fn file_of(memories: [Memory]) -> Text {
-  claim is_file_of(result, memories)
+  claim is_file_of_memories(result, memories)
 
   // The writer for spreadsheets would mark the + and - under Duplex, which CHIRP couldn't read.
   var writer = csv.Writer.for_programs(',')
@@ -34,7 +34,7 @@ internal fn file_of(memories: [Memory]) -> Text {
 }
 
 // The file has one line for each memory, in order. This is only for claims, and is never compiled.
-spec fn is_file_of(file: [u8], memories: [Memory]) -> Bool {
+spec fn is_file_of_memories(file: [u8], memories: [Memory]) -> Bool {
   has_lines(file, memories.size)
-    and every i in 0..memories.size { is_line_of(lines_of(file)[1 + i], memories[i]) }
+    and every i in 0..memories.size { is_line_of_memory(lines_of(file)[1 + i], memories[i]) }
 }

@@ -18,20 +18,20 @@ pub spec fn has_lines(file: [u8], count: Int) -> Bool {
 }
 
 // The file has one line for each channel, in order.
-pub spec fn is_export_of(file: [u8], channels: [Channel], first_number: Int) -> Bool {
+pub spec fn is_file_of_channels(file: [u8], channels: [Channel], first_number: Int) -> Bool {
   has_lines(file, channels.size) and every i in 0..channels.size {
-    is_line_for(lines_of(file)[1 + i], channels[i], first_number + i, channels[i].name)
+    is_line_of_channel(lines_of(file)[1 + i], channels[i], first_number + i, channels[i].name)
   }
 }
 
 // The file has one line for each channel, in order, under its own number and with its name cut.
-pub spec fn is_numbered_export_of(
+pub spec fn is_file_of_numbered_channels(
   file: [u8],
   loaded: [NumberedChannel],
   longest_name: Int,
 ) -> Bool {
   has_lines(file, loaded.size) and every i, each in loaded {
-    is_line_for(
+    is_line_of_channel(
       lines_of(file)[1 + i],
       each.channel,
       each.number,
@@ -63,7 +63,12 @@ pub spec fn is_header(line: [List<u8>]) -> Bool {
   ]
 }
 
-pub spec fn is_line_for(line: [List<u8>], channel: Channel, number: Int, shown: [u8]) -> Bool {
+pub spec fn is_line_of_channel(
+  line: [List<u8>],
+  channel: Channel,
+  number: Int,
+  shown: [u8],
+) -> Bool {
   [_, name, frequency, duplex, offset, tone, r_tone, c_tone, dtcs, polarity, rx_dtcs, cross, mode] =
     line else return false
   settings = channel.settings()

@@ -1,7 +1,7 @@
 // Lays out one line of CHIRP's file: which of a channel's values goes in which column.
 
 import ./channels { Channel, Megahertz, Settings, Signal, Tone }
-import ./chirp_format { is_line_for }
+import ./chirp_format { is_line_of_channel }
 import ./tones { is_listed }
 
 // One line of the file. Only this module can make one, and only from a Channel.
@@ -109,7 +109,7 @@ internal const header: List<Text> = [
 
 internal fn Memory.cells(self) -> List<Text> {
   claim result.size == header.size
-  claim is_line_of(bytes_of(result), self)
+  claim is_line_of_memory(bytes_of(result), self)
 
   [
     "{@number}",
@@ -131,9 +131,11 @@ internal fn Memory.cells(self) -> List<Text> {
 // These say what a Memory stands for, as chirp_format.stet does for the text. They're only for
 // claims, and are never compiled.
 
-internal spec fn is_line_of(line: [List<u8>], memory: Memory) -> Bool {
+internal spec fn is_line_of_memory(line: [List<u8>], memory: Memory) -> Bool {
   every channel: Channel {
-    if loads_as(memory, channel) { is_line_for(line, channel, memory.number, memory.name) }
+    if loads_as(memory, channel) {
+      is_line_of_channel(line, channel, memory.number, memory.name)
+    }
   }
 }
 

@@ -14,7 +14,7 @@ spec fn has_written(writer: csv.Writer, rows: [List<Text>]) -> Bool {
 spec fn are_rows_for(rows: [List<Text>], memories: [Memory]) -> Bool {
   rows.size == 1 + memories.size
     and is_header(bytes_of(rows[0]))
-    and every i in 0..memories.size { is_line_of(bytes_of(rows[1 + i]), memories[i]) }
+    and every i in 0..memories.size { is_line_of_memory(bytes_of(rows[1 + i]), memories[i]) }
 }
 
 proof fn row_is_added(
@@ -41,7 +41,7 @@ proof fn row_is_added(
 
 proof fn file_reads_back(writer: csv.Writer, rows: [List<Text>], memories: [Memory]) {
   require has_written(writer, rows), are_rows_for(rows, memories)
-  claim is_file_of(writer.pending_text(), memories)
+  claim is_file_of_memories(writer.pending_text(), memories)
 
   csv.written_table_reads_back(writer.pending_text(), rows, ',', false)
   prove every k in 0..rows.size { lines_of(writer.pending_text())[k] == bytes_of(rows[k]) }

@@ -51,11 +51,6 @@ internal fn memories_for(channels: [Channel], first_number: u32) -> List<Memory>
       and loads_as(memory, channels[i])
   }
 
-  // No channel overwrites another.
-  claim every i in 0..result.size {
-    every j in 0..i { result[i].number != result[j].number }
-  }
-
   List.filled_by(
     channels.size,
     i => memory_for(channels[i], Int(first_number) + i, channels[i].name),

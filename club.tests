@@ -1,6 +1,6 @@
 // The club and its members' radios, which several modules' tests use.
 import ./cards { Card, Distance, Entry, Number }
-import ./channels { BandPlan, Megahertz, Row, Shift, ToneMode }
+import ./channels { Band, BandPlan, Megahertz, Row, Shift, ToneMode }
 import ./radios { Description, Range }
 
 pub fn entry(
@@ -17,6 +17,11 @@ pub fn card_of(entries: [Entry], distance: Distance? = none) -> Card {
   cards.validate(entries, BandPlan.united_states(), distance)
 }
 
+// Returns each channel's number and name, as a printed card would have them.
+pub fn listing(card: Card) -> List<Text> {
+  card.channels.map(each => "{each.number} {each.channel.name}")
+}
+
 // Quarry would transmit outside its band, and Zürich Nord's split is on no usual tuning step.
 pub fn club_entries() -> List<Entry> {
   [
@@ -29,6 +34,10 @@ pub fn club_entries() -> List<Entry> {
     entry("Zürich Nord", 146.76, :split(146.161)),
   ]
 }
+
+// Why Quarry is refused.
+pub const off_two_meters =
+  cards.Reason.bad_row(:transmit_outside_band(Band { low: 144, high: 148, standard_offset: 0.6 }))
 
 // The club's entries without Six and Zürich Nord.
 pub fn five_entries() -> List<Entry> {

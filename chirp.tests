@@ -1,4 +1,4 @@
-import csv
+import ./cells { column }
 import ./channels { BandPlan, Row, Shift, ToneMode, validate }
 
 const plan = BandPlan.united_states()
@@ -9,15 +9,6 @@ fn channel(shift: Shift, tone_mode: ToneMode = :off, name: Str = "W1XYZ") -> Cha
 
 fn line_for(shift: Shift, tone_mode: ToneMode = :off) -> Text {
   to_csv([channel(shift, tone_mode)]).lines()[1]
-}
-
-fn column(file: Str, name: Str) -> List<Text> {
-  var reader = csv.named_reader(file, ','), cells = List<Text>()
-  while reader.next() {
-    cells.push(reader.get(name) else panic("the file has that column"))
-  }
-
-  cells
 }
 
 test "an empty export is just CHIRP's header" {

@@ -1,8 +1,8 @@
 // Compares cards and their exports with a slow model that's written from the tickets' words.
 import channels { BandPlan, Megahertz, Row, Signal }
-import csv
 import channels/cards { Entry, MissingTalkAround }
 import channels/radios { Description, Radio, Range }
+import ../cells { rows_of }
 import ../chirp { LeftOut, NameClash }
 import ../club { card_of }
 
@@ -159,12 +159,6 @@ fn expected_card(drawn: [DrawnEntry], distance: SmallDistance?) -> List<Expected
     repeater = try accepted_at(number - try distance, drawn)
     Expected { number, name: "TA " + repeater.name.text, drawn: try repeater.talk_around() }
   })
-}
-
-fn rows_of(file: Str) -> List<List<Text>> {
-  var reader = csv.named_reader(file, ','), rows = List<List<Text>>()
-  while reader.next() { rows.push(copy reader.row) }
-  rows
 }
 
 test "every entry is on the card under its number, or is refused" (

@@ -1,17 +1,11 @@
 // Follows a club's card to the files for its members' radios.
 import channels { BandPlan }
-import csv
 import channels/radios { Description, Radio, Range }
+import ../cells { column }
 import ../chirp { Export, LeftOut, NameClash }
 import ../club { card_of, club_entries, entry, five_entries, handheld, old_mobile }
 
 fn lines(exported: Export) -> List<Text> { exported.file.lines()[1..].map(line => Text(line)) }
-
-fn names(exported: Export) -> List<Text> {
-  var reader = csv.named_reader(exported.file, ','), found = List<Text>()
-  while reader.next() { found.push(reader.row[1]) }
-  found
-}
 
 fn reasons(exported: Export) -> List<Text> {
   exported.left_out.map(left => "{left.number}: {left.reason}")
@@ -131,8 +125,9 @@ test "both exporters write a name that looks like a formula just as it is" {
 
 test "a name is cut before it's quoted, and never inside a code point" {
   card = card_of([entry("Tom, \"east\""), entry("📻📻📻📻📻📻📻📻"), entry("Zu\u{308}rich")])
-  cut = lines(chirp.for_radio(card, Radio.new(handheld))).map(line => Text(line.cut_text(",146").0))
-  expect cut == [`1,"Tom, ""e"`, "2,📻📻📻📻📻📻📻", "3,Zu\u{308}rich"]
+  rest = "146.520000,,0.000000,,88.5,88.5,023,NN,023,Tone->Tone,FM"
+  expect lines(chirp.for_radio(card, Radio.new(handheld)))
+    == [`1,"Tom, ""e",` + rest, "2,📻📻📻📻📻📻📻,{rest}", "3,Zu\u{308}rich,{rest}"]
 }
 
 test "names that were the same already are reported, but not one that's left out" {
@@ -145,7 +140,7 @@ test "names that were the same already are reported, but not one that's left out
   ])
 
   exported = chirp.for_radio(card, Radio.new(handheld))
-  expect lines(exported).map(line => Text(line.cut(',').0)) == ["1", "2", "3", "4"]
+  expect column(exported.file, "Location") == ["1", "2", "3", "4"]
   expect exported.name_clashes
     == [NameClash { name: "Lakesid", numbers: [1, 4] }, NameClash { name: "Net", numbers: [2, 3] }]
 }
@@ -173,7 +168,7 @@ test "a clash has every channel that shows the name, and clashes go by their low
 test "names that differ only in capitals or in spaces at the end look alike" {
   card = card_of(["Summit", "Summit 2", "Net", "NET", "Net 2"].map(name => entry(name)))
   exported = chirp.for_radio(card, Radio.new(handheld))
-  expect names(exported) == ["Summit", "Summit ", "Net", "NET", "Net 2"]
+  expect column(exported.file, "Name") == ["Summit", "Summit ", "Net", "NET", "Net 2"]
   expect exported.name_clashes
     == [NameClash { name: "Summit", numbers: [1, 2] }, NameClash { name: "Net", numbers: [3, 4] }]
 
@@ -219,7 +214,8 @@ test "a clash has its lowest number's name as the file has it, and no other like
   ])
 
   exported = chirp.for_radio(card, Radio.new(handheld))
-  expect names(exported) == ["summit ", "Zürich", "ZÜRICH", " Net", "Net", "Summit", "", ""]
+  expect column(exported.file, "Name")
+    == ["summit ", "Zürich", "ZÜRICH", " Net", "Net", "Summit", "", ""]
   expect exported.name_clashes == [NameClash { name: "summit ", numbers: [4, 9] }]
 }
 
@@ -232,11 +228,11 @@ test "a name of spaces isn't an empty one, and other blanks aren't spaces" {
 test "a cut can fall between a letter and its combining accent, and so make a clash" {
   card = card_of([entry("Zu\u{308}rich"), entry("Zug")])
   two = chirp.for_radio(card, Radio.new(Description { ..handheld, longest_name: 2 }))
-  expect names(two) == ["Zu", "Zu"]
+  expect column(two.file, "Name") == ["Zu", "Zu"]
   expect two.name_clashes == [NameClash { name: "Zu", numbers: [1, 2] }]
 
   three = chirp.for_radio(card, Radio.new(Description { ..handheld, longest_name: 3 }))
-  expect names(three) == ["Zu\u{308}", "Zug"]
+  expect column(three.file, "Name") == ["Zu\u{308}", "Zug"]
   expect three.name_clashes.is_empty()
 }
 
@@ -260,7 +256,7 @@ test "talk-arounds are exported among the other channels, and their cut names ca
 
 test "a talk-around beyond the radio's memories is left out, and its name clashes with none" {
   exported = chirp.for_radio(card_of(five_entries(), 100), Radio.new(handheld))
-  expect lines(exported).map(line => Text(line.cut(',').0)) == ["0", "1", "2", "50", "100", "101"]
+  expect column(exported.file, "Location") == ["0", "1", "2", "50", "100", "101"]
   expect exported.left_out
     == [LeftOut { number: 150, name: "TA Hilltop 70cm", reason: :no_such_memory(150) }]
   expect exported.name_clashes == [NameClash { name: "Hilltop", numbers: [1, 50] }]

@@ -1,5 +1,5 @@
 const plan = BandPlan.united_states()
-const two_meters = Band { low: 144, high: 148, standard_offset: 0.6 }
+const us_two_meters = Band { low: 144, high: 148, standard_offset: 0.6 }
 
 fn repeater(output: Megahertz, shift: Shift, tone_mode: ToneMode = :off) -> Row {
   Row { name: "W1XYZ", output, shift, tone_mode }
@@ -13,7 +13,7 @@ test "a row becomes exact settings" {
   channel = validate(repeater(146.94, :minus, :tone(88.5)), plan)
   expect channel.name == "W1XYZ"
   expect channel.settings() == Settings {
-    band: two_meters,
+    band: us_two_meters,
     receive_hz: 146_940_000,
     transmit_hz: 146_340_000,
     receive_signal: :off,
@@ -100,7 +100,7 @@ test "a reason says what to mend" {
   expect "{Reason.output_outside_bands}" == "its output isn't inside any band of the plan"
   expect "{Reason.no_standard_offset(Band { low: 50, high: 54 })}"
     == "the band from 50 to 54 MHz has no standard offset, so state one"
-  expect "{Reason.transmit_outside_band(two_meters)}"
+  expect "{Reason.transmit_outside_band(us_two_meters)}"
     == "it wouldn't transmit inside the band from 144 to 148 MHz"
   expect "{Reason.nonstandard_signal(:tone(88.4))}" == "88.4 Hz isn't on the standard list"
 }
@@ -119,7 +119,7 @@ test "bad rows come back with their reasons, and the others are issued in order"
     == [146_940_000, 145_230_000, 146_940_000]
   expect outcome.refusals == [
     Refusal { index: 0, row: rows[0], reason: :output_outside_bands },
-    Refusal { index: 2, row: rows[2], reason: :transmit_outside_band(two_meters) },
+    Refusal { index: 2, row: rows[2], reason: :transmit_outside_band(us_two_meters) },
   ]
 }
 

@@ -39,8 +39,8 @@ pub fn club_entries() -> List<Entry> {
 pub const off_two_meters =
   cards.Reason.bad_row(:transmit_outside_band(Band { low: 144, high: 148, standard_offset: 0.6 }))
 
-// The club's entries without Six and Zürich Nord.
-pub fn five_entries() -> List<Entry> {
+// The club's entries without the two that the handheld can't hold.
+pub fn entries_for_handheld() -> List<Entry> {
   club_entries().filter(each => each.row.name != "Six" and each.row.name != "Zürich Nord")
 }
 

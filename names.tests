@@ -68,8 +68,8 @@ test "channels with the very same name look alike, even if one is the card's own
     NameClash { name: "TA Hill", numbers: [103, 104] },
   ]
 
-  two_meters = Radio.new(Description { ..handheld, ranges: [handheld.ranges[0]] })
-  exported = chirp.for_radio(card, two_meters)
+  two_meter_radio = Radio.new(Description { ..handheld, ranges: [handheld.ranges[0]] })
+  exported = chirp.for_radio(card, two_meter_radio)
   expect exported.left_out.map(left => left.number) == [4, 104]
   expect exported.name_clashes == [NameClash { name: "TA Dam", numbers: [2, 101] }]
 }

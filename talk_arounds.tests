@@ -1,6 +1,6 @@
 import ./cards { MissingTalkAround, Refusal, TalkAroundReason }
 import ./channels { Band, Shift, Signal, ToneMode }
-import ./club { card_of, entry, five_entries, listing, off_two_meters }
+import ./club { card_of, entry, entries_for_handheld, listing, off_two_meters }
 
 fn talk_around(name: Str, shift: Shift, tone_mode: ToneMode) -> Channel {
   row = Row { name, output: 146.94, shift, tone_mode }
@@ -35,7 +35,7 @@ test "its name is TA, a space and the repeater's whole name" {
 }
 
 test "each accepted repeater gets a talk-around, the distance above its own number" {
-  var entries = five_entries()
+  var entries = entries_for_handheld()
   card = card_of(entries, 100)
   expect listing(card) == [
     "0 Dam",
@@ -66,7 +66,7 @@ test "each accepted repeater gets a talk-around, the distance above its own numb
 }
 
 test "a card that's made without a distance has no talk-arounds" {
-  card = cards.validate(five_entries(), BandPlan.united_states())
+  card = cards.validate(entries_for_handheld(), BandPlan.united_states())
   expect listing(card) == ["0 Dam", "1 Hilltop 2m", "2 Calling", "50 Hilltop 70cm"]
   expect card.missing_talk_arounds.is_empty()
 }

@@ -1,4 +1,4 @@
-// Compares cards and their exports with a slow model that's written from the tickets' words.
+// Compares cards and their exports with a slow model that's written from the rules in README.md.
 import channels { BandPlan, Megahertz, Row, Signal }
 import channels/cards { Entry, MissingTalkAround }
 import channels/radios { Description, Radio, Range }

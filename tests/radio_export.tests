@@ -3,7 +3,7 @@ import channels { BandPlan }
 import channels/radios { Description, Radio, Range }
 import ../cells { column }
 import ../chirp { Export, LeftOut, NameClash }
-import ../club { card_of, club_entries, entry, five_entries, handheld, old_mobile }
+import ../club { card_of, club_entries, entry, entries_for_handheld, handheld, old_mobile }
 
 fn lines(exported: Export) -> List<Text> { exported.file.lines()[1..].map(line => Text(line)) }
 
@@ -131,7 +131,7 @@ test "a name is cut before it's quoted, and never inside a code point" {
 }
 
 test "talk-arounds are exported among the other channels, and their cut names can clash" {
-  exported = chirp.for_radio(card_of(five_entries(), 10), Radio.new(handheld))
+  exported = chirp.for_radio(card_of(entries_for_handheld(), 10), Radio.new(handheld))
   expect exported.file
     == chirp.to_csv([])
       + "0,Dam,145.230000,-,0.600000,Cross,100.0,88.5,023,NN,023,Tone->DTCS,FM\r\n"
@@ -149,7 +149,7 @@ test "talk-arounds are exported among the other channels, and their cut names ca
 }
 
 test "a talk-around beyond the radio's memories is left out, and its name clashes with none" {
-  exported = chirp.for_radio(card_of(five_entries(), 100), Radio.new(handheld))
+  exported = chirp.for_radio(card_of(entries_for_handheld(), 100), Radio.new(handheld))
   expect column(exported.file, "Location") == ["0", "1", "2", "50", "100", "101"]
   expect exported.left_out
     == [LeftOut { number: 150, name: "TA Hilltop 70cm", reason: :no_such_memory(150) }]

@@ -3,8 +3,8 @@
 # proofs don't show that, since a caller's release proves it again, so this adds the package to a
 # separate project.
 set -eu
+. test/common.sh
 
-package=$PWD
 work=$(mktemp -d)
 trap 'rm -rf "$work"' EXIT
 cd "$work"
@@ -19,12 +19,6 @@ fail() {
 careful() {
   mkdir -p "src/$1"
   { echo 'must not panic'; echo; cat; } > "src/$1/main.stet"
-}
-
-# Prints the block of Stet in README.md that has the given position.
-example() {
-  awk -v wanted="$1" '/^```/ { inside = $0 == "```stet" && ++seen == wanted; next } inside' \
-    "$package/README.md"
 }
 
 # Prints a program that counts a card's channels, with any more arguments for the card.
@@ -48,9 +42,12 @@ expect_line() {
 
 counter '' | careful no_distance
 counter ', talk_around_distance: 100' | careful distance
-example 1 | careful readme_rows
-example 2 | careful readme_card
-example 2 | sed 's/united_states()/&, talk_around_distance: 100/' | careful readme_distance
+
+readme_example rows > rows
+readme_example card > card
+careful readme_rows < rows
+careful readme_card < card
+sed 's/united_states()/&, talk_around_distance: 100/' card | careful readme_distance
 
 # Its inputs come from its arguments, so the proof can't rest on their values.
 careful every_call <<'END'

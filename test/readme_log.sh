@@ -1,6 +1,7 @@
 #!/bin/sh
 # Clubs copy README.md's card example, so its log has to be true for other entries than its own.
 set -eu
+. test/common.sh
 
 mkdir -p tmp
 work=$(mktemp -d tmp/readme_XXXXXX)
@@ -12,8 +13,8 @@ fail() {
   exit 1
 }
 
-awk '/^```/ { inside = $0 == "```stet" && ++seen == 2; next } inside' README.md \
-  | sed 's|club/channels|channels|' > "$work/example"
+readme_example card > "$work/shown"
+sed 's|club/channels|channels|' "$work/shown" > "$work/example"
 
 # Runs the example with the given number stated for each of the given rows.
 run_with() {

@@ -1,0 +1,14 @@
+# What the scripts in this folder share. Each reads this in while it's still at the package's top.
+
+package=$PWD
+
+# Prints the block in README.md that follows the line <!-- example: NAME -->, and fails unless
+# there's exactly one.
+readme_example() {
+  awk -v marker="<!-- example: $1 -->" '
+    /^```/ { inside = is_marked; found += is_marked; is_marked = 0; next }
+    { is_marked = $0 == marker }
+    inside
+    END { exit found != 1 }
+  ' "$package/README.md" || { echo "README.md needs one example marked $1" >&2; return 1; }
+}

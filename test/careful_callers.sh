@@ -133,18 +133,18 @@ END
 # A call that's added to the package has to be added to that program. Callers can reach a pub
 # module's functions, and the methods of a type from any module.
 : > report
-for module in "$package"/*.stet; do
-  if grep -q '^pub module' "$module"; then prefix=$(basename "$module" .stet); else prefix=; fi
-  for name in $(sed -n 's/^pub fn \([A-Za-z0-9_.]*\).*/\1/p' "$module"); do
-    case $name in
-      *.new) call=$name ;;
-      *.*) call=.${name#*.} ;;
-      *) if [ -n "$prefix" ]; then call=$prefix.$name; else continue; fi ;;
-    esac
+public_declarations > declarations
+sed -n 's/^\([^ ]*\) pub fn \([A-Za-z0-9_.]*\).*/\1 \2/p' declarations > functions
+[ -s functions ] || fail "the package's calls weren't found"
+while read -r module name; do
+  case $name in
+    *.new) call=$name ;;
+    *.*) call=.${name#*.} ;;
+    *) if grep -q '^pub module' "$package/$module.stet"; then call=$module.$name; else continue; fi ;;
+  esac
 
-    grep -qF "$call(" src/every_call/main.stet || fail "every_call doesn't use $call"
-  done
-done
+  grep -qF "$call(" src/every_call/main.stet || fail "every_call doesn't use $call"
+done < functions
 
 head -n 1 "$package/package.stet" > package.stet
 stet add "$package" club/channels > report 2>&1 || fail "the package wasn't added"

@@ -2,6 +2,7 @@
 # Only the validator may issue a channel or a card. This tries other ways to get or change one, from
 # a program that imports the package, and expects the compiler to refuse each for the right reason.
 set -eu
+. test/common.sh
 
 mkdir -p tmp
 work=$(mktemp -d tmp/forgery_XXXXXX)
@@ -21,7 +22,7 @@ fn main() {
   var plan = BandPlan.united_states()
   var channel = channels.validate(row, plan)
   var card = cards.validate([Entry { row }], plan)
-  $1
+  $1  // the attempt
   Stdout.write(chirp.to_csv([channel]))
 }
 END
@@ -34,10 +35,11 @@ fail() {
   exit 1
 }
 
-# Line 12 is the statement's.
+# The error has to have the given code, and be on the statement's own line.
 expect_refused() {
   if check_with "$2"; then fail "this compiled: $2"; fi
-  grep -q "tool.stet:12:[0-9]*: error: $1:" "$work/report" || fail "expected $1 for: $2"
+  line=$(sed -n '/the attempt$/=' "$work/tool.stet")
+  grep -q "tool.stet:$line:[0-9]*: error: $1:" "$work/report" || fail "expected $1 for: $2"
 }
 
 check_with 'channel = channels.validate(row, plan)' || fail "an honest tool didn't compile"
@@ -76,12 +78,9 @@ expect_refused private-field 'var radio = Radio.new(panic("any")); radio.descrip
 # under an alias, or export bare Settings. So this lists every call that the package offers, and the
 # types that hold a Channel or a Card. Add a line below only for something that can't make or change
 # either without validating it, and can't export anything else.
-for module in ./*.stet; do
-  if [ "$module" != ./package.stet ]; then stet doc "$module"; fi
-done > "$work/interface"
-
-sed 's| *//.*||; s| {$||; s| = \[$||' "$work/interface" | grep -E '^(pub|export) |^[A-Za-z]+ is ' \
-  | awk '!/^pub (type|data) / || /Card|Channel|Outcome/' | LC_ALL=C sort -u > "$work/found"
+public_declarations > "$work/declarations"
+cut -d ' ' -f 2- "$work/declarations" | awk '!/^pub (type|data) / || /Card|Channel|Outcome/' \
+  | LC_ALL=C sort -u > "$work/found"
 
 diff - "$work/found" > "$work/report" <<'END' || fail "the package's calls have changed"
 Band is Shown

@@ -1,5 +1,6 @@
 #!/bin/sh
-# Clubs copy README.md's card example, so its log has to be true for other entries than its own.
+# Clubs copy README.md's card example, so it has to print what's shown there, and its log has to be
+# true for other entries than its own.
 set -eu
 . test/common.sh
 
@@ -14,11 +15,19 @@ fail() {
 }
 
 readme_example card > "$work/shown"
-sed 's|club/channels|channels|' "$work/shown" > "$work/example"
+sed 's|club/channels|channels|' "$work/shown" > "$work/example.stet"
+
+# As it stands, the example prints just what README.md shows, apart from the file's line ends.
+stet run "$work/example.stet" > "$work/file" 2> "$work/log" || fail "the example failed"
+readme_example card-file > "$work/shown_file"
+readme_example card-log > "$work/shown_log"
+tr -d '\r' < "$work/file" | diff "$work/shown_file" - || fail "README.md shows another file"
+diff "$work/shown_log" "$work/log" || fail "README.md shows another log"
 
 # Runs the example with the given number stated for each of the given rows.
 run_with() {
-  sed -E "s/Entry \{ row: ($2) \}/Entry { row: \1, number: $1 }/" "$work/example" > "$work/tool.stet"
+  sed -E "s/Entry \{ row: ($2) \}/Entry { row: \1, number: $1 }/" "$work/example.stet" \
+    > "$work/tool.stet"
   stet run "$work/tool.stet" > "$work/file" 2> "$work/log" || fail "the example failed"
   grep -q "^$1,Hilltop,146.940000," "$work/file" || fail "Hilltop 2m isn't on $1"
   if grep -q empty "$work/log"; then fail "the log calls a number empty"; fi
@@ -40,7 +49,7 @@ cat > "$work/refusals.stet" <<END
 import channels/cards { Card }
 
 pub fn log_refusals(card: Card) {
-$(grep 'in card.refusals' "$work/example")
+$(grep 'in card.refusals' "$work/example.stet")
 }
 END
 

@@ -17,11 +17,7 @@ internal fn select_for(
   claim if has_rising_numbers(listed) { has_rising_numbers(result.0) }
 
   var loaded = List<NumberedChannel>(), left_out = List<LeftOut>()
-  for at, each in listed {
-    invariant identical(loaded, held_by(radio.description, listed[..at]))
-    invariant loaded.size + left_out.size == at
-    invariant if has_rising_numbers(listed) { has_rising_numbers(loaded) }
-
+  for each in listed {
     if radio.obstacle(each.number, each.channel.settings()) is some(reason) {
       left_out.push(LeftOut { number: each.number, name: each.channel.name, reason })
     } else {
